@@ -1,0 +1,9 @@
+// Bubbles are known by number, and a number is used again once its bubble has gone.
+
+pub const id_count = 1024
+
+// Whatever can fill a part of the frame: a bubble, or the open air.
+pub type Id = u16 where it < id_count
+pub type BubbleId = u16 where 1 <= it < id_count
+
+pub const open_air: Id = 0
