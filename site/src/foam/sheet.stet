@@ -1,0 +1,102 @@
+// The sheet is a grid of cells, in rows from the top. A wall can run through a cell, which two
+// bubbles then share, so walls move smoothly and not a cell at a time.
+import shading { Vec2, vec2 }
+import ./ids { Id, id_count, open_air }
+
+// Areas are counted in these parts of a cell.
+pub const cell_area = 256
+
+pub type Span = Int where 8 <= it <= 1024
+pub type RivalShare = u16 where it <= cell_area / 2
+
+// The owner has whatever the rival doesn't, which is at least half.
+pub data Cell { owner: Id, rival: Id, rival_share: RivalShare }
+
+pub fn Cell.whole(owner: Id) -> Cell { Cell { owner, rival: owner, rival_share: 0 } }
+
+pub fn Cell.share_of(self, id: Id) -> Int {
+  owned = if @owner == id { cell_area - Int(@rival_share) } else { 0 }
+  owned + if @rival == id { Int(@rival_share) } else { 0 }
+}
+
+pub data Spot { x: Int, y: Int }
+
+pub fn Spot.center(self) -> Vec2 { vec2(F32(@x) + 0.5, F32(@y) + 0.5) }
+
+pub type Sheet {
+  pub readonly width: Span,
+  pub readonly height: Span,
+  pub readonly cells: List<Cell>,
+  areas: List<Int>,
+}
+  claim @cells.size == @width * @height and @areas.size == id_count
+  // Pressures are worked out from these areas, so each has to be what its bubble really covers.
+  claim every id: Id { @areas[id] == @cells.sum(cell => cell.share_of(id)) }
+
+pub fn Sheet.new(width: Span, height: Span) -> Sheet {
+  var areas = List.filled(id_count, 0)
+  areas[open_air] = width * height * cell_area
+  Sheet { width, height, cells: List.filled(width * height, Cell.whole(open_air)), areas }
+}
+
+pub fn Sheet.size(self) -> Vec2 { vec2(F32(@width), F32(@height)) }
+
+pub fn Sheet.area(self, id: Id) -> Size { @areas[id] }
+
+// Past an edge, this is the nearest cell inside. That makes walls meet the frame squarely.
+pub fn Sheet.at(self, x: Int, y: Int) -> Cell {
+  @cells[y.clamp(0, @height - 1) * @width + x.clamp(0, @width - 1)]
+}
+
+pub fn Sheet.spot_near(self, place: Vec2) -> Spot {
+  Spot { x: place.x.to_int_clamped(0, @width - 1), y: place.y.to_int_clamped(0, @height - 1) }
+}
+
+pub fn Sheet.owner_near(self, place: Vec2) -> Id {
+  spot = @spot_near(place)
+  @at(spot.x, spot.y).owner
+}
+
+// Whether the cell has a different owner from one of the four beside it.
+pub fn Sheet.is_border(self, x: Int, y: Int) -> Bool {
+  owner = @at(x, y).owner
+  owner != @at(x - 1, y).owner
+    or owner != @at(x + 1, y).owner
+    or owner != @at(x, y - 1).owner
+    or owner != @at(x, y + 1).owner
+}
+
+pub fn Sheet.spots_within(self, center: Vec2, radius: F32) -> List<Spot> {
+  (first, last) = (@spot_near(center - radius), @spot_near(center + radius))
+  var spots = List<Spot>()
+  for y in first.y..=last.y {
+    for x in first.x..=last.x {
+      spot = Spot { x, y }
+      if (spot.center() - center).length() <= radius { spots.push(spot) }
+    }
+  }
+
+  spots
+}
+
+pub fn Sheet.set(edit self, spot: Spot, cell: Cell) { @put(spot.y * @width + spot.x, cell) }
+
+// Gives everything that one has to the other.
+pub fn Sheet.hand_over(edit self, from: Id, to: Id) {
+  for index in 0..@cells.size {
+    cell = @cells[index]
+    if cell.owner != from and cell.rival != from { continue }
+    owner = if cell.owner == from { to } else { cell.owner }
+    rival = if cell.rival == from { to } else { cell.rival }
+    @put(index, if owner == rival { Cell.whole(owner) } else { Cell { ..cell, owner, rival } })
+  }
+}
+
+fn Sheet.put(edit self, index: Int, cell: Cell) {
+  before = @cells[index]
+  @areas[before.owner] -= cell_area - Int(before.rival_share)
+  @areas[before.rival] -= Int(before.rival_share)
+  @areas[cell.owner] += cell_area - Int(cell.rival_share)
+  @areas[cell.rival] += Int(cell.rival_share)
+  @cells[index] = cell
+}
