@@ -1,0 +1,68 @@
+// Reads the foam's structure off the sheet: its bubbles, their walls, and where those meet.
+import shading { Vec2, vec2 }
+import ./ids { BubbleId, Id, id_count, open_air }
+import ./sheet { Sheet, Spot }
+
+// The two sides of a wall. If one is the open air, it's `low`.
+pub data Pair { low: Id, high: BubbleId } where low < high
+
+pub fn Pair.between(a: Id, b: Id) -> Pair? {
+  if a == b { none } else { Pair { low: min(a, b), high: max(a, b) } }
+}
+
+// A place where three walls meet.
+pub data Corner { walls: [Pair; 3] }
+
+// Counts some places, and finds their middle.
+pub type Tally { pub readonly count: Size = 0, sum: Vec2 = Vec2.zero() }
+
+fn Tally.add(edit self, place: Vec2) {
+  @count += 1
+  @sum += place
+}
+
+pub fn Tally.middle(self) -> Vec2 { @sum / F32(max(@count, 1)) }
+
+// `bodies` tallies the cells that each bubble owns, and `walls` the cell edges along each wall.
+pub type Survey {
+  pub readonly bodies: List<Tally>,
+  pub readonly walls: Map<Pair, Tally> = Map(),
+  pub readonly corners: List<Corner> = [],
+}
+
+pub fn Survey.of(sheet: Sheet) -> Survey {
+  var survey = Survey { bodies: List.filled(id_count, Tally {}) }
+  for y in 0..sheet.height {
+    for x in 0..sheet.width { survey.visit(sheet, x, y) }
+  }
+
+  survey
+}
+
+fn Survey.visit(edit self, sheet: Sheet, x: Int, y: Int) {
+  center = Spot { x, y }.center()
+  (here, left, above) = (owner(sheet, x, y), owner(sheet, x - 1, y), owner(sheet, x, y - 1))
+  @bodies[here].add(center)
+  if here == left and here == above { return }
+
+  @add_edge(here, left, center - vec2(0.5, 0))
+  @add_edge(here, above, center - vec2(0, 0.5))
+  diagonal = owner(sheet, x - 1, y - 1)
+  found = corner_of(here, left, above)
+    else corner_of(here, left, diagonal)
+    else corner_of(here, above, diagonal)
+  if found is some(corner) { @corners.push(corner) }
+}
+
+// The frame has no lid, so a bubble that reaches the top has a wall with the open air there.
+fn owner(sheet: Sheet, x: Int, y: Int) -> Id {
+  if y < 0 { open_air } else { sheet.at(x, y).owner }
+}
+
+fn Survey.add_edge(edit self, a: Id, b: Id, place: Vec2) {
+  if Pair.between(a, b) is some(pair) { @walls.get_or_insert(pair, Tally {}).add(place) }
+}
+
+fn corner_of(a: Id, b: Id, c: Id) -> Corner? {
+  Corner { walls: [try Pair.between(a, b), try Pair.between(b, c), try Pair.between(a, c)] }
+}
