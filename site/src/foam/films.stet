@@ -1,0 +1,91 @@
+// The liquid in the walls. It runs down through their corners, and wicks up from the trough.
+import shading { Vec2 }
+import ./survey { Corner, Pair, Survey }
+
+pub const soaked = 1_000_000
+pub const fresh = soaked * 7 / 10
+
+// A wall can only burst by itself when it's thinner than this.
+pub const too_thin = soaked / 20
+
+pub type Thickness = Int where 0 <= it <= soaked
+pub data Film { thickness: Thickness, length: Size, middle: Vec2 }
+
+// These are all rates for one step.
+const gravity: F32 = 0.03
+const suction: F32 = 0.006
+const wicking: F32 = 0.01
+const runoff: F32 = 0.0005
+
+// Walls within this many cells of the floor stand in the trough.
+const wick_height: F32 = 8
+
+pub type Films { pub readonly walls: Map<Pair, Film> = Map() }
+
+pub fn Films.new() -> Films { Films {} }
+
+// Keeps up with walls that have moved, come and gone.
+pub fn Films.follow(edit self, survey: Survey) {
+  var walls = Map<Pair, Film>()
+  for pair, edges in survey.walls {
+    thickness = @walls.get(pair)?.thickness else @first_thickness(pair, survey.corners)
+    walls[pair] = Film { thickness, length: edges.count, middle: edges.middle() }
+  }
+
+  @walls = walls
+}
+
+// A new wall is drawn out of the ones that it meets, so it's as wet as they are.
+fn Films.first_thickness(self, pair: Pair, corners: [Corner]) -> Thickness {
+  var met = List<Thickness>()
+  for corner in corners {
+    if not corner.walls.has(pair) { continue }
+    met.extend(corner.walls.filter_map(other => @walls.get(other)?.thickness))
+  }
+
+  if met.is_empty() { fresh } else { met.sum() / met.size }
+}
+
+// Thickens a wall as far as it can go, or thins it if the change is negative.
+pub fn Films.wet(edit self, pair: Pair, change: Int) {
+  if edit @walls.get(pair) is some(film) { film.wet(change) }
+}
+
+pub fn Films.drain(edit self, corners: [Corner], floor: F32) {
+  for corner in corners {
+    [a, b, c] = corner.walls
+    @trickle(a, b)
+    @trickle(b, c)
+    @trickle(c, a)
+  }
+
+  for _, edit film in @walls {
+    height = floor - film.middle.y
+    if height < wick_height {
+      film.wet((F32(fresh - film.thickness) * wicking).to_int_clamped())
+    } else {
+      // Some liquid runs off down the glass, so even a wall that has no corners drains.
+      film.wet(-(F32(film.thickness) * runoff * height / floor).to_int_clamped())
+    }
+  }
+}
+
+// Gravity draws liquid out of the upper wall, and suction draws it toward the thinner one.
+fn Films.trickle(edit self, from: Pair, to: Pair) {
+  (some(source), some(sink)) = (copy @walls.get(from), copy @walls.get(to)) else return
+  slope = (sink.middle - source.middle).normalize_or_zero().y
+  upper = if slope > 0 { source.wetness() } else { sink.wetness() }
+  volume = gravity * slope * upper * upper + suction * (source.wetness() - sink.wetness())
+  @wet(from, -source.thickness_of(volume))
+  @wet(to, sink.thickness_of(volume))
+}
+
+// This goes from 0 for a dry wall to 1 for a soaked one.
+pub fn Film.wetness(self) -> F32 { F32(@thickness) / soaked }
+
+fn Film.wet(edit self, change: Int) { @thickness = (@thickness + change).clamp(0, soaked) }
+
+// The corners at a wall's ends hold as much as four more cells of it would.
+fn Film.thickness_of(self, volume: F32) -> Int {
+  (volume * soaked / F32(@length + 4)).to_int_clamped()
+}
