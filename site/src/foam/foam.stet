@@ -1,0 +1,185 @@
+// The foam as a whole: what it does by itself, and what can be done to it.
+import random { Rng }
+import shading { Vec2 }
+import ./air { Air, Side }
+import ./films { Film, Films, too_thin }
+import ./ids { BubbleId, Id, bubble_ids, id_count, open_air }
+import ./sheet { Cell, Sheet, Span, cell_area }
+import ./survey { Pair, Survey }
+import ./tension
+
+// The air that one cell of wall passes in a step, for each unit of pressure across it.
+const permeability: F32 = 45
+
+const burst_chance = 1.0 / 400.0
+const seed_radius: F32 = 2
+
+// Nobody can blow into a bubble that's tighter than this.
+const lung_pressure: F32 = 1.6
+
+// A dye is a point on the color wheel, so mixing two gives a hue between them and never mud.
+pub type Dye = Vec2
+
+pub type Foam {
+  pub readonly sheet: Sheet,
+  pub readonly air: Air,
+  pub readonly survey: Survey,
+  pub readonly films: Films,
+  pub readonly dyes: List<Dye>,
+}
+
+pub fn Foam.new(width: Span, height: Span) -> Foam {
+  sheet = Sheet(width, height)
+  survey = Survey.of(sheet)
+  Foam { sheet, air: Air(), survey, films: Films(), dyes: List.filled(id_count, Vec2.zero()) }
+}
+
+// Where a bubble's middle is, if it's on the sheet.
+pub fn Foam.center(self, id: Id) -> Vec2? {
+  body = @survey.bodies[id]
+  if body.count > 0 { body.middle() } else { none }
+}
+
+// The part of the frame that bubbles cover, from 0 to 1.
+pub fn Foam.fullness(self) -> F32 {
+  1 - F32(@sheet.area(open_air)) / F32(@sheet.cells.size * cell_area)
+}
+
+// ## What it does by itself
+
+pub fn Foam.step(edit self, edit rng: Rng) {
+  // A wall bursts by itself only after it has drained too thin, and nothing else breaks one.
+  claim before Foam.burst(foam, wall) {
+    foam.films.walls.get(wall) is some(film) and film.thickness < too_thin
+  }
+
+  claim never uses Sheet.hand_over except [Foam.burst]
+  claim never uses Air.merge except [Foam.burst]
+  claim never uses Air.release except [Foam.burst]
+
+  // Left alone, the foam never gains air.
+  claim @air.blown == old @air.blown and @air.escaped >= old @air.escaped
+
+  @age(edit rng)
+  if @failing_wall(edit rng) is some(wall) { @burst(wall) }
+}
+
+fn Foam.age(edit self, edit rng: Rng) {
+  // However bubbles move, trade and vanish, they hold the same air between them.
+  claim keeps_total(old @air, @air)
+
+  tension.relax(edit @sheet, @air, edit rng)
+  for pair, film in copy @films.walls { @trade(pair, film, edit rng) }
+  for bubble in bubble_ids { @settle_if_vanished(bubble) }
+  @resurvey()
+  @films.drain(@survey.corners, @sheet.size().y)
+}
+
+fn Foam.trade(edit self, wall: Pair, film: Film, edit rng: Rng) {
+  if wall.low == open_air { return }
+  gap = tension.pressure(@sheet, @air, wall.low) - tension.pressure(@sheet, @air, wall.high)
+
+  // Most flows are only a unit or two, so they're rounded at random to come out right on average.
+  flow = (permeability * F32(film.length) * gap.abs() + F32(rng.float())).to_int_clamped(0, 1 << 20)
+  if gap > 0 { @leak(wall.low, wall.high, flow) } else { @leak(wall.high, wall.low, flow) }
+}
+
+// A bubble can lose its last cell before its last air, which then goes to the nearest one.
+fn Foam.settle_if_vanished(edit self, bubble: BubbleId) {
+  if @air.amounts[bubble] == 0 or @sheet.area(bubble) > 0 { return }
+  place = @survey.bodies[bubble].middle()
+  others = bubble_ids.filter(id => @sheet.area(id) > 0)
+  heir = others.min_by(id => (@survey.bodies[id].middle() - place).length()) else return
+  @leak(bubble, heir, @air.amounts[bubble])
+}
+
+fn Foam.leak(edit self, from: BubbleId, to: BubbleId, most: Size) {
+  before = @air.amounts[to]
+  @air.leak(@side(from), @side(to), most)
+  @stain(to, @dyes[from], @air.amounts[to] - before)
+}
+
+fn Foam.side(self, bubble: BubbleId) -> Side { Side { bubble, area: @sheet.area(bubble) } }
+
+fn Foam.failing_wall(self, edit rng: Rng) -> Pair? {
+  for pair, film in @films.walls {
+    if film.thickness < too_thin and rng.chance(burst_chance) { return pair }
+  }
+
+  none
+}
+
+fn Foam.burst(edit self, wall: Pair) {
+  claim if wall.low != open_air { keeps_total(old @air, @air) }
+
+  if wall.low == open_air {
+    @pop(wall.high)
+  } else if @sheet.area(wall.low) < @sheet.area(wall.high) {
+    @merge(wall.low, wall.high)
+  } else {
+    @merge(wall.high, wall.low)
+  }
+}
+
+fn Foam.merge(edit self, from: BubbleId, into: BubbleId) {
+  amount = @air.amounts[from]
+  @air.merge(from, into)
+  @stain(into, @dyes[from], amount)
+  @sheet.hand_over(from, into)
+  @resurvey()
+}
+
+// Mixes in the dye of some air that the bubble has just been given.
+fn Foam.stain(edit self, bubble: BubbleId, dye: Dye, amount: Int) {
+  @dyes[bubble] = @dyes[bubble].mix(dye, F32(amount) / F32(max(@air.amounts[bubble], 1)))
+}
+
+fn Foam.resurvey(edit self) {
+  @survey = Survey.of(@sheet)
+  @films.follow(@survey)
+}
+
+spec fn keeps_total(before: Air, after: Air) -> Bool {
+  after.amounts.sum() == before.amounts.sum() and after.escaped == before.escaped
+}
+
+// ## What can be done to it
+
+// Starts a tiny bubble, unless there are as many as there can be.
+pub fn Foam.start_bubble(edit self, place: Vec2, dye: Dye) -> BubbleId? {
+  bubble = try @unused_id()
+  for spot in @sheet.spots_within(@sheet.spot_near(place).center(), seed_radius) {
+    @sheet.set(spot, Cell.whole(bubble))
+  }
+
+  // So small a bubble needs a high pressure to hold its own.
+  @air.blow(bubble, @sheet.area(bubble) * 5 / 4)
+  @dyes[bubble] = dye
+  bubble
+}
+
+fn Foam.unused_id(self) -> BubbleId? {
+  for id in bubble_ids {
+    if @air.amounts[id] == 0 and @sheet.area(id) == 0 and @center(id) is none { return id }
+  }
+
+  none
+}
+
+// Returns false if the bubble has gone, or is too tight to take any more.
+pub fn Foam.inflate(edit self, bubble: BubbleId, amount: Size) -> Bool {
+  if @sheet.area(bubble) == 0 { return false }
+  if tension.pressure(@sheet, @air, bubble) > lung_pressure { return false }
+  @air.blow(bubble, amount)
+  true
+}
+
+pub fn Foam.pop(edit self, bubble: BubbleId) {
+  claim @air.amounts.sum() == old @air.amounts.sum() - old @air.amounts[bubble]
+
+  @air.release(bubble)
+  @sheet.hand_over(bubble, open_air)
+  @resurvey()
+}
+
+pub fn Foam.wet(edit self, wall: Pair, change: Int) { @films.wet(wall, change) }

@@ -1,0 +1,77 @@
+import shading { vec2 }
+import ./sketches { sketch }
+
+// A foam in which each bubble of the sketch has just the air for its area.
+pub fn foam_like(rows: [Str]) -> Foam {
+  sheet = sketch(rows)
+  var foam = Foam { ..Foam(sheet.width, sheet.height), sheet }
+  for bubble in bubble_ids { foam.air.blow(bubble, foam.sheet.area(bubble)) }
+  foam.resurvey()
+  foam
+}
+
+// Steps the foam while holding one wall at a thickness, and keeping the rest wet.
+fn hold(edit foam: Foam, steps: Int, wall: Pair? = none, thickness: Int = 0) {
+  var rng = random.new(1)
+  for _ in 0..steps {
+    for pair, film in copy foam.films.walls {
+      foam.wet(pair, (if pair == wall { thickness } else { films.fresh }) - film.thickness)
+    }
+
+    foam.step(edit rng)
+  }
+}
+
+test "large bubbles swallow a small one, and get all of its air" {
+  var foam = foam_like(["11222", "11422", "33333"])
+  hold(edit foam, 1500)
+  expect foam.center(4) is none and foam.air.amounts[4] == 0
+  expect foam.air.amounts[1..4].sum() == 1500 * cell_area
+}
+
+test "a bubble that's covered up leaves its air to the nearest one" {
+  var foam = foam_like(["1111"])
+  covered = foam.start_bubble(vec2(5, 5), vec2(1, 0)) else panic("There's no id.")
+  cover = foam.start_bubble(vec2(5, 5), vec2(1, 0)) else panic("There's no id.")
+  total = foam.air.total()
+  hold(edit foam, 1)
+  expect foam.air.amounts[covered] == 0 and foam.air.amounts[1] + foam.air.amounts[cover] == total
+}
+
+test "a dry wall between bubbles bursts, and they pool their air and dye" {
+  var foam = foam_like(["1222", "1222"])
+  (foam.dyes[1], foam.dyes[2]) = (vec2(1, 0), vec2(0, 1))
+  hold(edit foam, 2500, wall: Pair { low: 1, high: 2 })
+  expect foam.air.amounts[1..3] == [0, 800 * cell_area]
+  expect (foam.dyes[2] - vec2(0.25, 0.75)).length() < 0.01
+}
+
+test "a dry wall at the top lets its bubble out" {
+  var foam = foam_like(["11", "11"])
+  hold(edit foam, 2500, wall: Pair { low: open_air, high: 1 }, thickness: 49_000)
+  expect foam.air.escaped == 400 * cell_area and foam.fullness() == 0
+}
+
+test "a wall that's just thick enough never bursts" {
+  var foam = foam_like(["11", "11"])
+  hold(edit foam, 2500, wall: Pair { low: open_air, high: 1 }, thickness: 51_000)
+  expect foam.air.escaped == 0 and foam.fullness() == 1
+}
+
+test "a bubble takes no air once it's too tight, or has been popped" {
+  var foam = foam_like(["1"])
+  expect foam.inflate(1, 70 * cell_area)
+  expect not foam.inflate(1, 1)
+  foam.pop(1)
+  expect not foam.inflate(1, 1)
+  expect (foam.air.total(), foam.air.escaped) == (0, 170 * cell_area)
+}
+
+test "no bubble is started once every id is taken" {
+  var foam = Foam(20, 20)
+  for _ in bubble_ids {
+    expect foam.start_bubble(vec2(-9, 99), vec2(1, 0)) is not none
+  }
+
+  expect foam.start_bubble(vec2(5, 5), vec2(1, 0)) is none
+}
