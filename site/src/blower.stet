@@ -1,0 +1,76 @@
+// Someone who blows through straws at the bottom of the frame until it's full, then watches the
+// foam until enough of it has burst, and then starts again.
+import math { tau }
+import random { Rng }
+import shading { Vec2, direction, mix, sin, vec2 }
+import ./foam/foam { Dye, Foam }
+import ./foam/ids { BubbleId }
+import ./foam/sheet { cell_area }
+
+const straw_count = 4
+const full: F32 = 0.995
+const sunken: F32 = 0.72
+
+const air_per_step = 5 * cell_area
+const raised_height: F32 = 5
+
+// A bubble that's still being blown.
+pub data Breath { bubble: BubbleId, air_left: Int }
+
+// Most bubbles are small, and a few are large enough to start swallowing the others.
+pub fn Breath.start(edit foam: Foam, place: Vec2, hue: F32, edit rng: Rng) -> Breath? {
+  cells = 70 + (rng.float().powi(3) * 420.0).to_int_clamped()
+  dye = direction(hue + F32(rng.normal()) * 0.22)
+  Breath { bubble: try foam.start_bubble(place, dye), air_left: cells * cell_area }
+}
+
+// Returns false once the bubble is finished.
+pub fn Breath.blow(edit self, edit foam: Foam) -> Bool {
+  @air_left -= air_per_step
+  @air_left > 0 and foam.inflate(@bubble, air_per_step)
+}
+
+pub type Straw { pub readonly tip: Vec2 = Vec2.zero(), hue: F32 = 0, breath: Breath? = none }
+
+pub fn Straw.dye(self) -> Dye { direction(@hue) }
+
+// `seconds` only counts the time spent blowing, and `height` is that of the straws' tips.
+pub type Blower {
+  pub readonly straws: List<Straw>,
+  pub readonly is_blowing: Bool = true,
+  first_hue: F32,
+  seconds: F32 = 0,
+  height: F32 = raised_height,
+}
+
+pub fn Blower.new(edit rng: Rng) -> Blower {
+  Blower { straws: List.filled(straw_count, Straw {}), first_hue: F32(rng.float() * tau) }
+}
+
+// The hue changes from left (0) to right (1) and with time, so the foam is laid down in bands.
+pub fn Blower.hue(self, across: F32, seconds_ago: F32 = 0) -> F32 {
+  @first_hue + across * 2.2 + (@seconds - seconds_ago) * 0.09
+}
+
+pub fn Blower.step(edit self, edit foam: Foam, edit rng: Rng) {
+  @is_blowing = foam.fullness() < if @is_blowing { full } else { sunken }
+  if @is_blowing { @seconds += 1.0 / 60 }
+  @height = mix(@height, if @is_blowing { raised_height } else { -raised_height }, 0.05)
+
+  for index in 0..straw_count {
+    sway = sin(@seconds * 0.55 + F32(index) * 2.1)
+    across = (F32(index) + 0.5 + 0.4 * sway) / straw_count
+    hue = @hue(across)
+    edit straw = @straws[index]
+    (straw.tip, straw.hue) = (foam.sheet.size() * vec2(across, 1) - vec2(0, @height), hue)
+    if @is_blowing and @height > 0 { straw.blow(edit foam, edit rng) } else { straw.breath = none }
+  }
+}
+
+fn Straw.blow(edit self, edit foam: Foam, edit rng: Rng) {
+  if edit @breath is some(breath) {
+    if not breath.blow(edit foam) { @breath = none }
+  } else if rng.chance(0.2) {
+    @breath = Breath.start(edit foam, @tip - vec2(0, 2), @hue, edit rng)
+  }
+}
