@@ -10,6 +10,12 @@ pub fn Pair.between(a: Id, b: Id) -> Pair? {
   if a == b { none } else { Pair { low: min(a, b), high: max(a, b) } }
 }
 
+// The wall that runs along the left or the top of a cell.
+pub fn Pair.at(sheet: Sheet, x: Int, y: Int) -> Pair? {
+  here = owner(sheet, x, y)
+  Pair.between(here, owner(sheet, x - 1, y)) else Pair.between(here, owner(sheet, x, y - 1))
+}
+
 // A place where three walls meet.
 pub data Corner { walls: [Pair; 3] }
 

@@ -1,0 +1,62 @@
+// How the foam looks: glassy bubbles, and seams of liquid that are as wide as they're wet.
+import shading { Rgb, Vec2, exp, mix, noise, rgb, saturate, smoothstep, sqrt, vec2, white }
+import ../snapshot { Bubble }
+import ./colors { coverage }
+import ./outlines { Outline }
+
+const toward_light = vec2(-0.55, -0.835)
+const liquid = rgb(0.5, 0.78, 0.92)
+
+// A point of the picture. Its place and size are in cells.
+pub data Point { place: Vec2, size: F32, time: F32 }
+
+pub fn color_at(point: Point, outline: Outline, bubble: Bubble, behind: Rgb) -> Rgb {
+  // Wet seams swell most at the corners, where they round the bubbles off.
+  rounding = saturate(0.1 + outline.wetness * 1.3)
+  half_width = max(0.04 + outline.wetness * 0.42, point.size * 0.3)
+  to_seam = mix(outline.to_wall, outline.to_outline, rounding) - half_width
+
+  inside = if outline.bubble < 0.5 { behind } else { behind + glass(point, outline, bubble) }
+  inside.mix(seam(point, outline, -to_seam), coverage(to_seam, point.size))
+}
+
+fn glass(point: Point, outline: Outline, bubble: Bubble) -> Rgb {
+  // The film is a dome over the whole bubble, which bends down more steeply at the outline.
+  from_center = (point.place - bubble.center) / max(bubble.radius, 1)
+  rim = smoothstep(4.4, -0.6, outline.to_outline).powi(2)
+  tilt = from_center * 0.75 - outline.inward * (rim * 0.6)
+  steepness = saturate(tilt.length_squared() * 0.75)
+
+  // Light comes through the dome, and gathers on the side that's away from the window.
+  gathered = smoothstep(-0.2, 1.2, -tilt.dot(toward_light))
+  tint = colors.of_dye(bubble.dye)
+  body = tint * (0.09 + 0.42 * steepness + 0.42 * gathered * gathered + 0.25 * rim)
+  body
+    + sheen(point, tilt, bubble) * (tint + 0.3) * (0.02 + 0.22 * steepness)
+    + white * glints(tilt)
+}
+
+// Bands of color, which swirl slowly over the dome.
+fn sheen(point: Point, tilt: Vec2, bubble: Bubble) -> Rgb {
+  on_dome = tilt * (0.5 * sqrt(bubble.radius)) + bubble.center * 0.04
+  eddy = noise(on_dome + vec2(point.time * 0.11, 0))
+  swirl = noise(on_dome * 1.3 + vec2(eddy * 2.5, eddy - point.time * 0.13))
+  colors.of_film(1.7 + tilt.y * 0.7 + swirl * 1.1)
+}
+
+// The window is reflected in the front of the dome, and more faintly in the back.
+fn glints(tilt: Vec2) -> F32 {
+  (height, facing) = (tilt.length(), tilt.normalize_or_zero().dot(toward_light))
+  front = smoothstep(1, 0.45, ((height - 0.5) / 0.075).powi(2) + (1 - facing) * 9)
+  back = smoothstep(1, 0, ((height - 0.68) / 0.06).powi(2) + (1 + facing) * 6)
+  front * 0.6 + back * 0.14
+}
+
+// A seam is bright along its edges. As it dries it turns to the colors of a thin film, and dims.
+fn seam(point: Point, outline: Outline, depth: F32) -> Rgb {
+  edge = exp(-max(depth, 0) * 5)
+  wet = liquid * (0.32 + edge * (0.55 + 0.45 * outline.inward.dot(toward_light)))
+  shimmer = noise(point.place * 0.2 + vec2(0, -point.time * 0.6))
+  dry = colors.of_film(0.5 + outline.wetness * 5 + shimmer * 0.7) * 0.9 + 0.15
+  dry.mix(wet, smoothstep(0.05, 0.22, outline.wetness))
+}

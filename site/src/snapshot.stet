@@ -1,0 +1,60 @@
+// What the page needs to draw one frame, in a form that's quick to send to the GPU.
+import shading { Vec2, sqrt }
+import ./foam/foam { Dye, Foam }
+import ./foam/ids { Id, id_count, open_air }
+import ./foam/sheet { Cell, Span, cell_area }
+import ./foam/survey { Pair }
+
+pub data Bubble { center: Vec2, radius: F32, dye: Dye }
+
+// `bubbles` has an item for each id. `wetness` has one for each cell, which is 0 away from walls.
+pub data Snapshot {
+  width: Span,
+  height: Span,
+  cells: List<u32>,
+  wetness: List<F32>,
+  bubbles: List<Bubble>,
+}
+
+pub fn Snapshot.of(foam: Foam) -> Snapshot {
+  Snapshot {
+    width: foam.sheet.width,
+    height: foam.sheet.height,
+    cells: foam.sheet.cells.map(pack),
+    wetness: wetness_of_cells(foam),
+    bubbles: List.filled_by(id_count, id => Bubble.of(foam, u16(id))),
+  }
+}
+
+fn Bubble.of(foam: Foam, id: Id) -> Bubble {
+  Bubble {
+    center: foam.survey.bodies[id].middle(),
+    radius: sqrt(F32(foam.sheet.area(id)) / cell_area / 3.1416),
+    dye: foam.dyes[id],
+  }
+}
+
+fn wetness_of_cells(foam: Foam) -> List<F32> {
+  var wetness = List<F32>()
+  for y in 0..foam.sheet.height {
+    for x in 0..foam.sheet.width { wetness.push(wetness_at(foam, x, y) else 0) }
+  }
+
+  wetness
+}
+
+fn wetness_at(foam: Foam, x: Int, y: Int) -> F32? {
+  film = try foam.films.walls.get(try Pair.at(foam.sheet, x, y))
+  max(film.wetness(), 0.001)
+}
+
+fn pack(cell: Cell) -> u32 {
+  u32(cell.owner) | (u32(cell.rival) << 10) | (u32(cell.rival_share) << 20)
+}
+
+// Returns the owner, the rival, and the rival's part of the cell.
+pub fn unpack(cell: u32) -> (F32, F32, F32) {
+  (F32(cell & 1023), F32((cell >> 10) & 1023), F32(cell >> 20) / cell_area)
+}
+
+expect unpack(pack(Cell { owner: 1023, rival: 514, rival_share: 64 })) == (1023, 514, 0.25)
