@@ -43,7 +43,7 @@ task play {
     }
 
     graphics.resize_to_display(canvas)
-    painter.paint(canvas, world.look_at(suds), F32(now / 1000.0))
+    painter.paint(canvas, world.look_at(suds))
   }
 }
 

@@ -12,7 +12,10 @@ const full: F32 = 0.995
 const sunken: F32 = 0.72
 
 const air_per_step = 5 * cell_area
-const raised_height: F32 = 5
+
+// The straws reach far enough in that their bubbles don't stick to the floor.
+const raised_height: F32 = 13
+const lowered_height: F32 = -3
 
 // A bubble that's still being blown.
 pub data Breath { bubble: BubbleId, air_left: Int }
@@ -55,7 +58,7 @@ pub fn Blower.hue(self, across: F32, seconds_ago: F32 = 0) -> F32 {
 pub fn Blower.step(edit self, edit foam: Foam, edit rng: Rng) {
   @is_blowing = foam.fullness() < if @is_blowing { full } else { sunken }
   if @is_blowing { @seconds += 1.0 / 60 }
-  @height = mix(@height, if @is_blowing { raised_height } else { -raised_height }, 0.05)
+  @height = mix(@height, if @is_blowing { raised_height } else { lowered_height }, 0.05)
 
   for index in 0..straw_count {
     sway = sin(@seconds * 0.55 + F32(index) * 2.1)

@@ -1,11 +1,14 @@
 // What the page needs to draw one frame, in a form that's quick to send to the GPU.
-import shading { Vec2, sqrt }
+import math { pi }
+import shading { Vec2, sqrt, vec2 }
+import ./blower { Blower }
 import ./foam/foam { Dye, Foam }
 import ./foam/ids { Id, id_count, open_air }
 import ./foam/sheet { Cell, Span, cell_area }
 import ./foam/survey { Pair }
 
 pub data Bubble { center: Vec2, radius: F32, dye: Dye }
+pub data Straw { tip: Vec2, dye: Dye }
 
 // `bubbles` has an item for each id. `wetness` has one for each cell, which is 0 away from walls.
 pub data Snapshot {
@@ -14,22 +17,28 @@ pub data Snapshot {
   cells: List<u32>,
   wetness: List<F32>,
   bubbles: List<Bubble>,
+  straws: List<Straw>,
+  time: F32,
 }
 
-pub fn Snapshot.of(foam: Foam) -> Snapshot {
+pub fn Snapshot.size(self) -> Vec2 { vec2(F32(@width), F32(@height)) }
+
+pub fn Snapshot.of(foam: Foam, blower: Blower, time: F32) -> Snapshot {
   Snapshot {
     width: foam.sheet.width,
     height: foam.sheet.height,
     cells: foam.sheet.cells.map(pack),
     wetness: wetness_of_cells(foam),
     bubbles: List.filled_by(id_count, id => Bubble.of(foam, u16(id))),
+    straws: blower.straws.map(straw => Straw { tip: straw.tip, dye: straw.dye() }),
+    time,
   }
 }
 
 fn Bubble.of(foam: Foam, id: Id) -> Bubble {
   Bubble {
     center: foam.survey.bodies[id].middle(),
-    radius: sqrt(F32(foam.sheet.area(id)) / cell_area / 3.1416),
+    radius: if id == open_air { 0 } else { sqrt(F32(foam.sheet.area(id)) / cell_area / pi) },
     dye: foam.dyes[id],
   }
 }

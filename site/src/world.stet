@@ -3,19 +3,24 @@ import random { Rng }
 import shading { sin, sqrt, vec2 }
 import ./blower { Blower, Breath }
 import ./foam/foam { Foam }
+import ./framing
 import ./snapshot { Snapshot }
 
-// The frame takes the window's shape, but always has about this many cells.
-const cell_count: F32 = 42_000
+pub const steps_per_second = 60
 
-pub unique type World { foam: Foam, blower: Blower, rng: Rng }
+// The frame takes the canvas's shape, but the picture always covers about this many cells.
+const picture_area: F32 = 48_000
 
-// `aspect` is the frame's width over its height.
+pub unique type World { foam: Foam, blower: Blower, rng: Rng, steps: Size = 0 }
+
+// `aspect` is the canvas's width over its height.
 export fn start(seed: u32, aspect: F32) -> World {
-  height = sqrt(cell_count / aspect).to_int_clamped(120, 280)
+  height = sqrt(picture_area / aspect.clamp(0.5, 3.5))
+  size = vec2(picture_area / height, height) - framing.surround
+  foam = Foam(size.x.to_int_clamped(8, 1024), size.y.to_int_clamped(8, 1024))
   var rng = random.new(seed)
   blower = Blower(edit rng)
-  var world = World { foam: Foam((cell_count / F32(height)).to_int_clamped(), height), blower, rng }
+  var world = World { foam, blower, rng }
   world.lather()
   world
 }
@@ -23,9 +28,14 @@ export fn start(seed: u32, aspect: F32) -> World {
 export fn step(edit world: World) {
   world.blower.step(edit world.foam, edit world.rng)
   world.foam.step(edit world.rng)
+  world.steps += 1
 }
 
-export fn look_at(world: World) -> Snapshot { Snapshot.of(world.foam) }
+export fn look_at(world: World) -> Snapshot {
+  // The shaders' clock starts again every six hours, before an F32 gets too coarse for it.
+  time = F32(world.steps % (6 * 3600 * steps_per_second)) / steps_per_second
+  Snapshot.of(world.foam, world.blower, time)
+}
 
 // Blows a heap of suds, with a few bubbles still falling on it, so that the frame is never bare.
 fn World.lather(edit self) {

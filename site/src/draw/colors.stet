@@ -1,6 +1,9 @@
 // The colors that the picture's parts share.
 import shading { Rgb, Vec2, cos, rgb, smoothstep }
 
+// A pixel of the picture. Its place and size are in cells, and the time is in seconds.
+pub data Point { place: Vec2, size: F32, time: F32 }
+
 // The dye's hue in Oklab, where all hues look equally bright.
 pub fn of_dye(dye: Vec2) -> Rgb {
   hue = dye.normalize_or_zero() * 0.17

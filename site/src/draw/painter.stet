@@ -1,32 +1,59 @@
-// Draws a snapshot on the canvas.
+// Draws a snapshot on the canvas, from back to front.
 import browser
 import gpu
-import graphics { Frame }
-import shading { Camera2d, Vec2, rgb, vec2 }
-import ../snapshot { Snapshot }
+import graphics { Frame, Texture }
+import shading { Camera2d, transparent, vec2 }
+import ../foam/ids { id_count }
+import ../framing
+import ../snapshot { Bubble, Snapshot }
+import ./colors { Point }
 import ./outlines
-import ./suds { Point }
+import ./scenery
+import ./suds
 
-// Shows the whole frame, as large as it fits.
-pub fn camera(frame_size: Vec2, canvas_size: Vec2) -> Camera2d {
-  size = canvas_size * max(frame_size.x / canvas_size.x, frame_size.y / canvas_size.y)
-  Camera2d { top_left: (frame_size - size) / 2, size }
-}
-
-pub fn paint(canvas: HTMLCanvasElement, seen: Snapshot, time: F32) {
+pub fn paint(canvas: HTMLCanvasElement, seen: Snapshot) {
+  (size, time) = (seen.size(), seen.time)
   blurs = outlines.blur(seen)
   bubbles = gpu.Buffer.of(seen.bubbles)
-  frame = Frame.new(canvas)
-  shown = camera(vec2(F32(seen.width), F32(seen.height)), vec2(F32(frame.width), F32(frame.height)))
-  pixel_size = shown.size.y / F32(frame.height)
 
-  frame.render_to_screen(shading.black, (edit pass) => {
-    pass.camera = shown
+  var frame = Frame.new(canvas)
+  camera = framing.camera(size, vec2(F32(frame.width), F32(frame.height)))
+  pixel_size = camera.size.y / F32(frame.height)
+  glow = paint_glow(edit frame, camera, bubbles)
+
+  frame.render_to_screen(scenery.night, (edit pass) => {
+    pass.camera = camera
     pass.fill(pixel => {
       point = Point { place: pixel.position_2d(), size: pixel_size, time }
-      outline = outlines.outline_at(blurs, point.place)
-      bubble = bubbles.items()[outline.bubble.to_int_clamped(0, 1023)]
-      suds.color_at(point, outline, bubble, rgb(0.004, 0.007, 0.016))
+      light = pixel.sample(glow, pixel.uv).rgb()
+      source = Point { ..point, place: scenery.source_of(point, size) }
+      outline = outlines.outline_at(blurs, source.place)
+      bubble = bubbles.items()[outline.bubble.to_int_clamped(0, id_count - 1)]
+      foam = scenery.backdrop(light) + suds.color_at(source, outline, bubble, light)
+      scenery.framed(scenery.under_water(foam, point, size), point, size)
     })
+
+    pass.draw_quads(
+      gpu.Buffer.of(seen.straws),
+      :alpha,
+      straw => scenery.straw_quad(straw, size),
+      (pixel, straw) => {
+        point = Point { place: pixel.position_2d(), size: pixel_size, time }
+        scenery.straw_color(point, straw, size)
+      },
+    )
+  })
+}
+
+// The glow is so soft that a small picture of it is enough.
+fn paint_glow(edit frame: Frame, camera: Camera2d, bubbles: gpu.Buffer<Bubble>) -> Texture {
+  frame.render_to_texture(160, 120, transparent, (edit pass) => {
+    pass.camera = camera
+    pass.draw_quads(
+      bubbles,
+      :add,
+      scenery.glow_quad,
+      (pixel, bubble) => scenery.glow(pixel.position_2d(), bubble),
+    )
   })
 }

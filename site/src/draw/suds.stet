@@ -1,23 +1,21 @@
 // How the foam looks: glassy bubbles, and seams of liquid that are as wide as they're wet.
-import shading { Rgb, Vec2, exp, mix, noise, rgb, saturate, smoothstep, sqrt, vec2, white }
+import shading { Rgb, Vec2, black, exp, mix, noise, rgb, saturate, smoothstep, sqrt, vec2, white }
 import ../snapshot { Bubble }
-import ./colors { coverage }
+import ./colors { Point, coverage }
 import ./outlines { Outline }
 
 const toward_light = vec2(-0.55, -0.835)
-const liquid = rgb(0.5, 0.78, 0.92)
+const liquid = rgb(0.72, 0.9, 1)
 
-// A point of the picture. Its place and size are in cells.
-pub data Point { place: Vec2, size: F32, time: F32 }
-
-pub fn color_at(point: Point, outline: Outline, bubble: Bubble, behind: Rgb) -> Rgb {
+// `light` is the glow of the bubbles nearby.
+pub fn color_at(point: Point, outline: Outline, bubble: Bubble, light: Rgb) -> Rgb {
   // Wet seams swell most at the corners, where they round the bubbles off.
   rounding = saturate(0.1 + outline.wetness * 1.3)
   half_width = max(0.04 + outline.wetness * 0.42, point.size * 0.3)
   to_seam = mix(outline.to_wall, outline.to_outline, rounding) - half_width
 
-  inside = if outline.bubble < 0.5 { behind } else { behind + glass(point, outline, bubble) }
-  inside.mix(seam(point, outline, -to_seam), coverage(to_seam, point.size))
+  inside = if outline.bubble < 0.5 { black } else { glass(point, outline, bubble) }
+  inside.mix(seam(point, outline, -to_seam, light), coverage(to_seam, point.size))
 }
 
 fn glass(point: Point, outline: Outline, bubble: Bubble) -> Rgb {
@@ -32,7 +30,7 @@ fn glass(point: Point, outline: Outline, bubble: Bubble) -> Rgb {
   tint = colors.of_dye(bubble.dye)
   body = tint * (0.09 + 0.42 * steepness + 0.42 * gathered * gathered + 0.25 * rim)
   body
-    + sheen(point, tilt, bubble) * (tint + 0.3) * (0.02 + 0.22 * steepness)
+    + sheen(point, tilt, bubble) * (tint + 0.25) * (0.015 + 0.4 * steepness * steepness)
     + white * glints(tilt)
 }
 
@@ -53,9 +51,10 @@ fn glints(tilt: Vec2) -> F32 {
 }
 
 // A seam is bright along its edges. As it dries it turns to the colors of a thin film, and dims.
-fn seam(point: Point, outline: Outline, depth: F32) -> Rgb {
+fn seam(point: Point, outline: Outline, depth: F32, light: Rgb) -> Rgb {
   edge = exp(-max(depth, 0) * 5)
-  wet = liquid * (0.32 + edge * (0.55 + 0.45 * outline.inward.dot(toward_light)))
+  shine = 0.6 + 0.5 * outline.inward.dot(toward_light).powi(2)
+  wet = light * 0.1 + liquid * (0.02 + edge * shine)
   shimmer = noise(point.place * 0.2 + vec2(0, -point.time * 0.6))
   dry = colors.of_film(0.5 + outline.wetness * 5 + shimmer * 0.7) * 0.9 + 0.15
   dry.mix(wet, smoothstep(0.05, 0.22, outline.wetness))
