@@ -4,6 +4,7 @@ import shading { Vec2 }
 import ./air { Air, Side }
 import ./films { Film, Films, too_thin }
 import ./ids { BubbleId, Id, bubble_ids, id_count, open_air }
+import ./pieces { Piece }
 import ./sheet { Cell, Sheet, Span, cell_area }
 import ./survey { Pair, Survey }
 import ./tension
@@ -65,12 +66,13 @@ pub fn Foam.step(edit self, edit rng: Rng) {
 }
 
 fn Foam.age(edit self, edit rng: Rng) {
-  // However bubbles move, trade and vanish, they hold the same air between them.
+  // However bubbles move, trade, vanish and split, they hold the same air between them.
   claim keeps_total(old @air, @air)
 
   tension.relax(edit @sheet, @air, edit rng)
   for pair, film in copy @films.walls { @trade(pair, film, edit rng) }
   for bubble in bubble_ids { @settle_if_vanished(bubble) }
+  if pieces.find_stray(@sheet) is some(piece) { @split_off(piece) }
   @resurvey()
   @films.drain(@survey.corners, @sheet.size().y)
 }
@@ -91,6 +93,16 @@ fn Foam.settle_if_vanished(edit self, bubble: BubbleId) {
   others = bubble_ids.filter(id => @sheet.area(id) > 0)
   heir = others.min_by(id => (@survey.bodies[id].middle() - place).length()) else return
   @leak(bubble, heir, @air.amounts[bubble])
+}
+
+// The piece becomes a bubble of its own, and takes air until the two pressures are level.
+fn Foam.split_off(edit self, piece: Piece) {
+  bubble = @unused_id() else return
+  for spot in piece.spots {
+    @sheet.set(spot, Cell { ..@sheet.at(spot.x, spot.y), owner: bubble })
+  }
+
+  @leak(piece.bubble, bubble, @air.amounts[piece.bubble])
 }
 
 fn Foam.leak(edit self, from: BubbleId, to: BubbleId, most: Size) {
