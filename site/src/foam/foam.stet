@@ -15,6 +15,9 @@ const permeability: F32 = 45
 const burst_chance = 1.0 / 400.0
 const seed_radius: F32 = 2
 
+// Bubbles are seldom cut in two, so most steps don't take the time to look for the pieces.
+const stray_search_chance = 0.25
+
 // Nobody can blow into a bubble that's tighter than this.
 const lung_pressure: F32 = 1.6
 
@@ -72,7 +75,10 @@ fn Foam.age(edit self, edit rng: Rng) {
   tension.relax(edit @sheet, @air, edit rng)
   for pair, film in copy @films.walls { @trade(pair, film, edit rng) }
   for bubble in bubble_ids { @settle_if_vanished(bubble) }
-  if pieces.find_stray(@sheet) is some(piece) { @split_off(piece) }
+  if rng.chance(stray_search_chance) and pieces.find_stray(@sheet) is some(piece) {
+    @split_off(piece)
+  }
+
   @resurvey()
   @films.drain(@survey.corners, @sheet.size().y)
 }

@@ -79,7 +79,7 @@ test "no bubble is started once every id is taken" {
 test "a bubble that's cut in two becomes two bubbles, which share its air by their areas" {
   var foam = foam_like(["12111"])
   foam.dyes[1] = vec2(0, 1)
-  hold(edit foam, 1)
+  hold(edit foam, 20)
   expect (foam.air.amounts[1] - 100 * cell_area).abs() < cell_area
   expect (foam.air.amounts[3] - 300 * cell_area).abs() < cell_area
   expect foam.air.total() == 500 * cell_area and foam.dyes[3] == vec2(0, 1)

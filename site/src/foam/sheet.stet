@@ -48,6 +48,12 @@ pub fn Sheet.at(self, x: Int, y: Int) -> Cell {
   @cells[y.clamp(0, @height - 1) * @width + x.clamp(0, @width - 1)]
 }
 
+// Past the top or the bottom, this is the nearest row inside.
+pub fn Sheet.row(self, y: Int) -> [Cell] {
+  start = y.clamp(0, @height - 1) * @width
+  @cells[start..start + @width]
+}
+
 pub fn Sheet.spot_near(self, place: Vec2) -> Spot {
   Spot { x: place.x.to_int_clamped(0, @width - 1), y: place.y.to_int_clamped(0, @height - 1) }
 }

@@ -76,9 +76,23 @@ fn bid(sheet: Sheet, air: Air, spot: Spot, bidder: Id) -> Bid {
 // How much of the neighborhood is already this bubble's.
 fn presence(sheet: Sheet, spot: Spot, id: Id) -> Int {
   var total = 0
-  for row, down in nearness {
-    for column, across in nearness {
-      total += sheet.at(spot.x + column - reach, spot.y + row - reach).share_of(id) * across * down
+  for index, weight in nearness {
+    total += weight * presence_in_row(sheet.row(spot.y + index - reach), spot.x, id)
+  }
+
+  total
+}
+
+// Most of a step's time is spent here, so cells away from the sides skip the clamping.
+inline fn presence_in_row(row: [Cell], x: Int, id: Id) -> Int {
+  var total = 0
+  if reach <= x < row.size - reach {
+    for index in 0..=2 * reach {
+      total += nearness[index] * row[x + index - reach].share_of(id)
+    }
+  } else {
+    for index, weight in nearness {
+      total += weight * row[(x + index - reach).clamp(0, row.size - 1)].share_of(id)
     }
   }
 
