@@ -41,6 +41,10 @@ pub fn Sheet.new(width: Span, height: Span) -> Sheet {
 
 pub fn Sheet.size(self) -> Vec2 { vec2(F32(@width), F32(@height)) }
 
+pub fn Sheet.contains(self, place: Vec2) -> Bool {
+  0 <= place.x < F32(@width) and 0 <= place.y < F32(@height)
+}
+
 pub fn Sheet.area(self, id: Id) -> Size { @areas[id] }
 
 // Past an edge, this is the nearest cell inside. That makes walls meet the frame squarely.

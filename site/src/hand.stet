@@ -1,0 +1,78 @@
+// What the pointer does to the foam.
+import random { Rng }
+import shading { Vec2, direction }
+import ./foam/films { soaked }
+import ./foam/foam { Foam }
+import ./foam/ids { BubbleId }
+import ./foam/sheet { cell_area }
+import ./foam/survey { Pair }
+
+const wet_radius: F32 = 10
+
+// A new bubble is blown for at least this many steps, even if the pointer has moved on.
+const shortest_puff = 7
+
+pub type Tool = blow | pop | wet
+
+// A pointer that's held down. Its place is in cells, and may be outside the frame.
+pub data Touch { tool: Tool, place: Vec2 }
+
+data Puff { bubble: BubbleId, start: Vec2, steps: Size = 0 }
+
+pub type Hand { puff: Puff? = none, last_place: Vec2? = none, hue: F32 = 0 }
+
+pub fn Hand.new() -> Hand { Hand {} }
+
+pub fn Hand.step(edit self, touch: Touch?, edit foam: Foam, edit rng: Rng) {
+  if touch is some(Touch { tool, place }) and foam.sheet.contains(place) {
+    match tool {
+      :blow => @blow(place, edit foam, edit rng)
+      :pop => pop_along(@last_place, place, edit foam)
+      :wet => wet(place, edit foam)
+    }
+
+    @last_place = place
+  } else {
+    (@puff, @last_place) = (none, none)
+  }
+}
+
+fn Hand.blow(edit self, place: Vec2, edit foam: Foam, edit rng: Rng) {
+  under = foam.sheet.owner_near(place)
+  goes_on = @puff is some(held) and (held.bubble == under or held.steps < shortest_puff)
+  if not goes_on { @puff = @next_puff(place, edit foam, edit rng) }
+
+  if edit @puff is some(puff) {
+    puff.steps += 1
+
+    // A large bubble gets more air, so that it's still seen to grow.
+    _ = foam.inflate(puff.bubble, 9 * cell_area + foam.sheet.area(puff.bubble) / 150)
+  }
+}
+
+// Pressing on a bubble inflates it. Dragging, or pressing in the open air, starts a new one.
+fn Hand.next_puff(edit self, place: Vec2, edit foam: Foam, edit rng: Rng) -> Puff? {
+  is_dragging = @puff is some(last) and (place - last.start).length() > 3
+  if not is_dragging and BubbleId.of(foam.sheet.owner_near(place)) is some(bubble) {
+    return Puff { bubble, start: place }
+  }
+
+  @hue += 0.3 + 0.3 * F32(rng.float())
+  Puff { bubble: try foam.start_bubble(place, direction(@hue)), start: place }
+}
+
+// A quick stroke crosses several bubbles in one step, and pops them all. A pin that's held still
+// spares the bubbles that close in on it.
+fn pop_along(from: Vec2?, to: Vec2, edit foam: Foam) {
+  count = if from is some(start) { (to - start).length().ceil().to_int_clamped() } else { 1 }
+  for index in 0..count {
+    place = to.mix(from else to, F32(index) / F32(count))
+    if BubbleId.of(foam.sheet.owner_near(place)) is some(bubble) { foam.pop(bubble) }
+  }
+}
+
+fn wet(place: Vec2, edit foam: Foam) {
+  spots = foam.sheet.spots_within(place, wet_radius)
+  walls = Set.of(spots.filter_map(spot => Pair.at(foam.sheet, spot.x, spot.y)))
+  for wall in walls { foam.wet(wall, soaked / 8) }
+}

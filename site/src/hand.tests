@@ -1,0 +1,53 @@
+import shading { vec2 }
+import ./foam/foam { foam_like }
+
+// Holds the pointer at each place for a step, and then lifts it.
+fn stroke(edit foam: Foam, tool: Tool, places: [Vec2]) {
+  var hand = Hand(), rng = random.new(1)
+  for place in places {
+    hand.step(Touch { tool, place }, edit foam, edit rng)
+    foam.step(edit rng)
+  }
+}
+
+fn bubble_count(foam: Foam) -> Int { foam.air.amounts.count(amount => amount > 0) }
+
+test "blowing on a bubble inflates that bubble" {
+  var foam = foam_like(["0000", "0000", "1122"])
+  stroke(edit foam, :blow, List.filled(20, vec2(30, 25)))
+  expect bubble_count(foam) == 2
+  expect foam.sheet.area(2) > 300 * cell_area and foam.sheet.area(1) < 210 * cell_area
+}
+
+test "blowing in the open makes one bubble, and dragging makes a string of them" {
+  var held = Foam(100, 40), dragged = Foam(100, 40)
+  stroke(edit held, :blow, List.filled(28, vec2(50, 15)))
+  stroke(edit dragged, :blow, List.filled_by(28, step => vec2(10 + 3 * F32(step), 15)))
+  expect (bubble_count(held), bubble_count(dragged)) == (1, 4)
+}
+
+test "a quick stroke of the pin pops every bubble on its way" {
+  var foam = foam_like(["1234", "5555"])
+  stroke(edit foam, :pop, [vec2(5, 5), vec2(25, 5)])
+  expect foam.air.amounts[1..6].map(amount => amount > 0) == [false, false, false, true, true]
+}
+
+test "a pin that's held still pops just one" {
+  var foam = foam_like(["1122", "1322", "4444"])
+  stroke(edit foam, :pop, List.filled(60, vec2(15, 15)))
+  expect foam.air.escaped == 100 * cell_area
+}
+
+test "wetting soaks the walls near the pointer" {
+  var foam = foam_like(["12223", "12223"])
+  stroke(edit foam, :wet, List.filled(5, vec2(12, 5)))
+  expect (foam.films.walls.get(Pair { low: 1, high: 2 })?.thickness else 0) > soaked * 9 / 10
+  expect (foam.films.walls.get(Pair { low: 2, high: 3 })?.thickness else soaked) < soaked * 3 / 4
+}
+
+test "a press outside the frame does nothing" {
+  var foam = foam_like(["12"]), hand = Hand(), rng = random.new(1)
+  touch = Touch { tool: each(Tool.all), place: each(vec2(-1, 5), vec2(10, 11)) }
+  hand.step(touch, edit foam, edit rng)
+  expect foam == foam_like(["12"])
+}
