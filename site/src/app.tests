@@ -1,26 +1,167 @@
+// These open the page on a GPU. The first foam always has the same seed, so each test starts that
+// world too, to learn where things should be in the picture.
+import shading { Vec2, direction, vec2 }
 import test_tabs { BrowserTab, TestColor, css, open_blank_tab, open_tab, wait }
+import ./framing
+import ./snapshot { Bubble, Snapshot }
+import ./world
 
-fn open_with_gpu() -> BrowserTab {
+data Scene { tab: BrowserTab, canvas_size: Vec2, first: Snapshot }
+
+const red = direction(0.4)
+const green = direction(2.6)
+const blue = direction(4.4)
+
+// With reduced motion, the page starts paused.
+fn open_paused() -> Scene {
   tab = open_blank_tab()
   tab.add_gpu()
-  tab.resize(480, 300)
+  tab.set_reduced_motion(true)
+  tab.resize(900, 540)
   tab.visit("/")
+  redraw(tab)
+  box = tab.bounding_box(css("canvas"))
+  canvas_size = vec2(F32(box.width), F32(box.height)).map(shading.round)
+  Scene { tab, canvas_size, first: world.look_at(world.start(1, canvas_size.x / canvas_size.y)) }
+}
+
+// Drawing is slow in a test, so it's only on for the frames that are looked at.
+fn redraw(tab: BrowserTab) {
+  tab.set_gpu_drawing(true)
   wait(50ms)
-  tab
+}
+
+fn run_for(tab: BrowserTab, time: Duration) {
+  tab.set_gpu_drawing(false)
+  wait(time)
+  redraw(tab)
+}
+
+fn Scene.pixel(self, place: Vec2) -> (F64, F64) {
+  camera = framing.camera(@first.size(), @canvas_size)
+  pixel = (place - camera.top_left) / camera.size * @canvas_size
+  (F64(pixel.x), F64(pixel.y))
+}
+
+fn Scene.color(self, place: Vec2) -> TestColor {
+  (x, y) = @pixel(place)
+  @tab.color_at(css("canvas"), x, y)
+}
+
+fn Scene.press(self, place: Vec2) {
+  (x, y) = @pixel(place)
+  @tab.point_at(css("canvas"), x, y)
+  @tab.pointer_down()
+}
+
+fn Scene.tap(self, place: Vec2) {
+  @press(place)
+  @tab.pointer_up()
+  redraw(@tab)
+}
+
+fn Scene.is_dark(self, place: Vec2) -> Bool { brightness(@color(place)) < 55 }
+
+fn Scene.large_bubbles(self) -> List<Bubble> { @first.bubbles.filter(bubble => bubble.radius > 6) }
+
+fn Scene.bubble_dyed(self, dye: Vec2) -> Bubble {
+  @large_bubbles().max_by(bubble => bubble.dye.dot(dye)) else panic("There's no foam.")
+}
+
+fn Scene.highest_bubble(self) -> Bubble {
+  @large_bubbles().min_by(bubble => bubble.center.y) else panic("There's no foam.")
+}
+
+// A place in the open air, well clear of every bubble.
+fn Scene.clearing(self) -> Vec2 {
+  places = List.filled_by(20, index => vec2(30 + F32(index) * 12, 25))
+  places.first_where(
+    place => @first.bubbles.all(bubble => (bubble.center - place).length() > bubble.radius + 20)
+  ) else panic("There's no clearing.")
 }
 
 fn brightness(color: TestColor) -> Int { max(color.r, max(color.g, color.b)) }
 
-test "foam lies at the bottom of the frame, under dark air" with test_tabs {
-  set_time_limit(2m)
-  tab = open_with_gpu()
-  expect brightness(tab.color_at(css("canvas"), 240.0, 250.0)) > 70
-  expect brightness(tab.color_at(css("canvas"), 240.0, 16.0)) < 50
+// How near the color is to white. Dyes have little of this, and seams and glints have a lot.
+fn paleness(color: TestColor) -> Int { min(color.r, min(color.g, color.b)) }
 
-  rail = tab.color_at(css("canvas"), 240.0, 4.0)
-  expect rail.r > rail.g > rail.b and rail.r > 120
-  water = tab.color_at(css("canvas"), 20.0, 290.0)
-  expect water.b > water.r and 40 < water.b < 120
+fn hue_name(color: TestColor) -> Str {
+  if brightness(color) - paleness(color) < 25 { return "gray" }
+  if color.r == brightness(color) { "red" } else if color.g > color.b { "green" } else { "blue" }
+}
+
+test "bubbles are drawn where they are, in their dyes, with a glint" with test_tabs {
+  set_time_limit(2m)
+  scene = open_paused()
+  for (dye, name) in [(red, "red"), (green, "green"), (blue, "blue")] {
+    expect hue_name(scene.color(scene.bubble_dyed(dye).center)) == name
+  }
+
+  expect scene.is_dark(scene.clearing())
+  bubble = scene.highest_bubble()
+  toward_window =
+    List.filled_by(8, k => vec2(-0.55, -0.835) * bubble.radius * (0.4 + F32(k) * 0.04))
+  expect toward_window.any(offset => paleness(scene.color(bubble.center + offset)) > 170)
+}
+
+test "the frame, the trough and the straws are drawn" with test_tabs {
+  set_time_limit(2m)
+  scene = open_paused()
+  size = scene.first.size()
+  for place in [vec2(100, -0.7), vec2(-0.7, 30), vec2(size.x + 0.7, 30), vec2(100, size.y + 11.7)] {
+    rail = scene.color(place)
+    expect rail.r > rail.g > rail.b and rail.r > 150
+  }
+
+  water = scene.color(vec2(5, size.y + 8))
+  expect hue_name(water) == "blue" and water.b < 120
+  for straw in scene.first.straws {
+    stripes = List.filled_by(6, k => paleness(scene.color(straw.tip + vec2(0, 1 + F32(k) * 0.7))))
+    expect stripes.count(pale => pale > 210) >= 2 and stripes.any(pale => pale < 180)
+  }
+}
+
+test "blowing makes a bubble under the pointer, and a tap of the pin pops it" with test_tabs {
+  set_time_limit(2m)
+  scene = open_paused()
+  place = scene.clearing()
+  expect scene.tab.is_visible("Hold on a bubble to inflate it, or drag to blow new ones.")
+  scene.press(place)
+  run_for(scene.tab, 300ms)
+  scene.tab.pointer_up()
+  for side in [vec2(-1, 0), vec2(1, 0), vec2(0, -1), vec2(0, 1)] {
+    expect not scene.is_dark(place + side * 4) and scene.is_dark(place + side * 16)
+  }
+
+  scene.tab.click("Pop")
+  expect scene.tab.is_visible("Tap a bubble to pop it, or drag through a row of them.")
+  expect scene.tab.attribute("Pop", "aria-pressed") == "true"
+  scene.tap(place)
+  expect scene.is_dark(place)
+}
+
+test "the foam holds still until it's played, and a new foam is different" with test_tabs {
+  set_time_limit(2m)
+  scene = open_paused()
+  places = scene.first.straws.map(straw => straw.tip - vec2(0, 4))
+  before = places.map(place => scene.color(place))
+  run_for(scene.tab, 100ms)
+  expect places.map(place => scene.color(place)) == before
+
+  scene.tab.press(each("k", "n"))
+  run_for(scene.tab, 100ms)
+  expect places.map(place => scene.color(place)) != before
+}
+
+test "the foam is as it was when a lost GPU comes back" with test_tabs {
+  set_time_limit(2m)
+  scene = open_paused()
+  scene.tab.click("Pop")
+  scene.tap(scene.highest_bubble().center)
+  scene.tab.lose_gpu(missing_for: 1s)
+  run_for(scene.tab, 2100ms)
+  expect scene.is_dark(scene.highest_bubble().center)
+  expect hue_name(scene.color(scene.bubble_dyed(red).center)) == "red"
 }
 
 test "a browser with no GPU is told what it needs" with test_tabs {

@@ -14,8 +14,9 @@ const shortest_puff = 7
 
 pub type Tool = blow | pop | wet
 
-// A pointer that's held down. Its place is in cells, and may be outside the frame.
-pub data Touch { tool: Tool, place: Vec2 }
+// A pointer that's held down. Its place is in cells, and may be outside the frame. `is_new` is true
+// for the first step of a press.
+pub data Touch { tool: Tool, place: Vec2, is_new: Bool = false }
 
 data Puff { bubble: BubbleId, start: Vec2, steps: Size = 0 }
 
@@ -23,18 +24,18 @@ pub type Hand { puff: Puff? = none, last_place: Vec2? = none, hue: F32 = 0 }
 
 pub fn Hand.new() -> Hand { Hand {} }
 
-pub fn Hand.step(edit self, touch: Touch?, edit foam: Foam, edit rng: Rng) {
-  if touch is some(Touch { tool, place }) and foam.sheet.contains(place) {
-    match tool {
-      :blow => @blow(place, edit foam, edit rng)
-      :pop => pop_along(@last_place, place, edit foam)
-      :wet => wet(place, edit foam)
-    }
+pub fn Hand.press(edit self, touch: Touch, edit foam: Foam, edit rng: Rng) {
+  is_inside = foam.sheet.contains(touch.place)
+  if touch.is_new or not is_inside { (@puff, @last_place) = (none, none) }
+  if not is_inside { return }
 
-    @last_place = place
-  } else {
-    (@puff, @last_place) = (none, none)
+  match touch.tool {
+    :blow => @blow(touch.place, edit foam, edit rng)
+    :pop => pop_along(@last_place, touch.place, edit foam)
+    :wet => wet(touch.place, edit foam)
   }
+
+  @last_place = touch.place
 }
 
 fn Hand.blow(edit self, place: Vec2, edit foam: Foam, edit rng: Rng) {

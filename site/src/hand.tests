@@ -5,7 +5,7 @@ import ./foam/foam { foam_like }
 fn stroke(edit foam: Foam, tool: Tool, places: [Vec2]) {
   var hand = Hand(), rng = random.new(1)
   for place in places {
-    hand.step(Touch { tool, place }, edit foam, edit rng)
+    hand.press(Touch { tool, place }, edit foam, edit rng)
     foam.step(edit rng)
   }
 }
@@ -32,6 +32,15 @@ test "a quick stroke of the pin pops every bubble on its way" {
   expect foam.air.amounts[1..6].map(amount => amount > 0) == [false, false, false, true, true]
 }
 
+test "two taps of the pin spare the bubble between them" {
+  var foam = foam_like(["123"]), hand = Hand(), rng = random.new(1)
+  for place in [vec2(5, 5), vec2(25, 5)] {
+    hand.press(Touch { tool: :pop, place, is_new: true }, edit foam, edit rng)
+  }
+
+  expect foam.air.amounts[1..4] == [0, 100 * cell_area, 0]
+}
+
 test "a pin that's held still pops just one" {
   var foam = foam_like(["1122", "1322", "4444"])
   stroke(edit foam, :pop, List.filled(60, vec2(15, 15)))
@@ -48,6 +57,6 @@ test "wetting soaks the walls near the pointer" {
 test "a press outside the frame does nothing" {
   var foam = foam_like(["12"]), hand = Hand(), rng = random.new(1)
   touch = Touch { tool: each(Tool.all), place: each(vec2(-1, 5), vec2(10, 11)) }
-  hand.step(touch, edit foam, edit rng)
+  hand.press(touch, edit foam, edit rng)
   expect foam == foam_like(["12"])
 }

@@ -4,6 +4,7 @@ import shading { sin, sqrt, vec2 }
 import ./blower { Blower, Breath }
 import ./foam/foam { Foam }
 import ./framing
+import ./hand { Hand, Touch }
 import ./snapshot { Snapshot }
 
 pub const steps_per_second = 60
@@ -11,7 +12,7 @@ pub const steps_per_second = 60
 // The frame takes the canvas's shape, but the picture always covers about this many cells.
 const picture_area: F32 = 48_000
 
-pub unique type World { foam: Foam, blower: Blower, rng: Rng, steps: Size = 0 }
+pub unique type World { foam: Foam, blower: Blower, hand: Hand = Hand(), rng: Rng, steps: Size = 0 }
 
 // `aspect` is the canvas's width over its height.
 export fn start(seed: u32, aspect: F32) -> World {
@@ -25,7 +26,8 @@ export fn start(seed: u32, aspect: F32) -> World {
   world
 }
 
-export fn step(edit world: World) {
+export fn step(edit world: World, touch: Touch?) {
+  if touch is some(held) { world.hand.press(held, edit world.foam, edit world.rng) }
   world.blower.step(edit world.foam, edit world.rng)
   world.foam.step(edit world.rng)
   world.steps += 1
@@ -51,6 +53,6 @@ fn World.lather(edit self) {
 
   for _ in 0..60 {
     for edit breath in breaths { _ = breath.blow(edit @foam) }
-    step(edit self)
+    step(edit self, none)
   }
 }

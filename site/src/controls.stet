@@ -1,0 +1,66 @@
+// What the viewer has chosen, and the buttons and keys that choose it.
+import icons { Drawing, Icon }
+import widgets/shortcuts { Command, Listener }
+import ./hand { Tool }
+
+type Choice = use_tool(Tool) | toggle_pause | start_over
+
+pub var tool = Tool.blow
+pub var is_paused = Window.matches_media("(prefers-reduced-motion: reduce)")
+pub var seed: u32 = 1
+var listener = Listener()
+
+live commands: List<Command<Choice>> = [
+  Command { id: :use_tool(:blow), label: "Blow", keys: "b" },
+  Command { id: :use_tool(:pop), label: "Pop", keys: "p" },
+  Command { id: :use_tool(:wet), label: "Wet", keys: "w" },
+  Command { id: :toggle_pause, label: if @is_paused { "Play" } else { "Pause" }, keys: "k" },
+  Command { id: :start_over, label: "New foam", keys: "n" },
+]
+
+pub table hint(chosen: Tool) -> Str {
+  :blow => "Hold on a bubble to inflate it, or drag to blow new ones."
+  :pop  => "Tap a bubble to pop it, or drag through a row of them."
+  :wet  => "Hold to soak the walls, so that they won't burst."
+}
+
+pub fn press_key(event: KeyEvent) {
+  if @listener.press(event, @commands) is some(choice) { choose(choice) }
+}
+
+fn choose(choice: Choice) {
+  match choice {
+    :use_tool(chosen) => @tool = chosen
+    :toggle_pause => @is_paused = not @is_paused
+    :start_over => @seed = u32(Random.below(1 << 32))
+  }
+}
+
+pub view Toolbar() {
+  <footer>
+    <div class="segmented" role="group" aria-label="Tool">
+      <Button choice={:use_tool(:blow)} icon={icons.wind} is_on={@tool == :blow}/>
+      <Button choice={:use_tool(:pop)} icon={icons.pin} is_on={@tool == :pop}/>
+      <Button choice={:use_tool(:wet)} icon={icons.droplets} is_on={@tool == :wet}/>
+    </div>
+    <div class="segmented playback" role="group" aria-label="Time">
+      <Button choice={:toggle_pause} icon={if @is_paused { icons.play } else { icons.pause }}/>
+      <Button choice={:start_over} icon={icons.rotate_ccw}/>
+    </div>
+  </footer>
+}
+
+view Button(choice: Choice, icon: Drawing, is_on: Bool? = none) {
+  command = @commands.first_where(listed => listed.id == choice) else return
+
+  <button
+    aria-label={command.label}
+    aria-pressed={is_on}
+    data-tip={command.label}
+    data-tip-keys={command.keys.upper_ascii()}
+    on.click={choose(choice)}
+  >
+    <Icon name={icon}/>
+    <span>{command.label}</span>
+  </button>
+}

@@ -1,0 +1,105 @@
+// The canvas. It passes the pointer to the world, steps the world, and draws it on each frame.
+import browser
+import gpu
+import graphics
+import shading { Vec2, vec2 }
+import ./controls
+import ./draw/painter
+import ./framing
+import ./hand { Touch }
+import ./world
+
+const step_ms = 1000.0 / world.steps_per_second
+
+// Every pixel takes a lot of shading, so a very large canvas is drawn a little softer.
+const most_pixels = 3_000_000
+
+// The place and the size are in the page's pixels. Of several fingers, only the latest counts.
+data Press { pointer: Int, place: Vec2, canvas_size: Vec2 }
+
+var screen: HTMLCanvasElement? = none
+var has_gpu: Bool? = none
+var held: Press? = none
+
+// A quick tap can begin and end between two steps, so it's kept until one has seen it.
+var unseen: Press? = none
+
+fn Press.of(event: PointerEvent) -> Press {
+  Press {
+    pointer: event.id,
+    place: vec2(F32(event.x), F32(event.y)),
+    canvas_size: vec2(F32(event.width), F32(event.height)),
+  }
+}
+
+fn press(event: PointerEvent) {
+  if event.button != 0 { return }
+  @held = Press.of(event)
+  @unseen = @held
+}
+
+fn release(event: PointerEvent) {
+  if @held?.pointer == event.id { @held = none }
+}
+
+fn next_touch(sheet_size: Vec2) -> Touch? {
+  is_new = @unseen is not none
+  Press { place, canvas_size, .. } = try (@unseen.take() else @held)
+  camera = framing.camera(sheet_size, canvas_size)
+  Touch { tool: controls.tool, place: camera.top_left + place / canvas_size * camera.size, is_new }
+}
+
+// A browser may take its GPU away, as after a long sleep, and then have none for a while.
+task find_gpu {
+  loop {
+    @has_gpu = await gpu.start()
+    if @has_gpu == true {
+      await gpu.lost()
+      @has_gpu = none
+    }
+
+    await sleep(2s)
+  }
+}
+
+task play {
+  run while @screen is some(canvas)
+  restart on controls.seed
+
+  var last_frame = await Window.next_frame(), unspent = step_ms / 4.0
+  aspect = F32(canvas.client_width) / F32(max(canvas.client_height, 1))
+  var suds = world.start(controls.seed, aspect)
+  sheet_size = world.look_at(suds).size()
+  loop {
+    now = await Window.next_frame()
+
+    // Steps are all the same length. A slow device takes two at most, and so sees a slower foam.
+    unspent = min(unspent + now - last_frame, 2.25 * step_ms)
+    last_frame = now
+    if @has_gpu != true { continue }
+
+    while unspent >= step_ms {
+      touch = next_touch(sheet_size)
+      if not controls.is_paused or touch is not none { world.step(edit suds, touch) }
+      unspent -= step_ms
+    }
+
+    graphics.resize_to_display(canvas, most_pixels)
+    painter.paint(canvas, world.look_at(suds))
+  }
+}
+
+pub view Stage() {
+  <div class="stage">
+    <canvas
+      role="img"
+      aria-label="Colored bubbles in a brass frame. Press on them to use the chosen tool."
+      on.mount={@screen = element}
+      on.pointerdown={press(event)}
+      on.pointermove={if @held?.pointer == event.id { @held = Press.of(event) }}
+      on.pointerup={release(event)}
+      on.pointercancel={release(event)}
+    ></canvas>
+    if @has_gpu == false { <p>"This page needs WebGPU."</p> }
+  </div>
+}
