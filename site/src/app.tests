@@ -104,6 +104,17 @@ test "bubbles are drawn where they are, in their dyes, with a glint" with test_t
   expect toward_window.any(offset => paleness(scene.color(bubble.center + offset)) > 170)
 }
 
+test "a pale seam runs round a bubble, and drops shine on the seams" with test_tabs {
+  set_time_limit(2m)
+  scene = open_paused()
+  bubble = scene.highest_bubble()
+  heights = List.filled_by(14, k => bubble.radius - 1 + F32(k) * 0.25)
+  expect heights.any(height => paleness(scene.color(bubble.center - vec2(0, height))) > 130)
+
+  beads = scene.first.beads.filter(bead => bead.size == 1)
+  expect beads[..4].count(bead => paleness(scene.color(bead.place)) > 215) >= 3
+}
+
 test "the frame, the trough and the straws are drawn" with test_tabs {
   set_time_limit(2m)
   scene = open_paused()

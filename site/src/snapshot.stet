@@ -2,6 +2,7 @@
 import math { pi }
 import shading { Vec2, sqrt, vec2 }
 import ./blower { Blower }
+import ./drops { Drop }
 import ./foam/foam { Dye, Foam }
 import ./foam/ids { Id, id_count, open_air }
 import ./foam/sheet { Cell, Span, cell_area }
@@ -9,6 +10,7 @@ import ./foam/survey { Pair }
 
 pub data Bubble { center: Vec2, radius: F32, dye: Dye }
 pub data Straw { tip: Vec2, dye: Dye }
+pub data Bead { place: Vec2, size: F32 }
 
 // `bubbles` has an item for each id. `wetness` has one for each cell, which is 0 away from walls.
 pub data Snapshot {
@@ -18,12 +20,13 @@ pub data Snapshot {
   wetness: List<F32>,
   bubbles: List<Bubble>,
   straws: List<Straw>,
+  beads: List<Bead>,
   time: F32,
 }
 
 pub fn Snapshot.size(self) -> Vec2 { vec2(F32(@width), F32(@height)) }
 
-pub fn Snapshot.of(foam: Foam, blower: Blower, time: F32) -> Snapshot {
+pub fn Snapshot.of(foam: Foam, blower: Blower, drops: [Drop], time: F32) -> Snapshot {
   Snapshot {
     width: foam.sheet.width,
     height: foam.sheet.height,
@@ -31,6 +34,7 @@ pub fn Snapshot.of(foam: Foam, blower: Blower, time: F32) -> Snapshot {
     wetness: wetness_of_cells(foam),
     bubbles: List.filled_by(id_count, id => Bubble.of(foam, u16(id))),
     straws: blower.straws.map(straw => Straw { tip: straw.tip, dye: straw.dye() }),
+    beads: drops.map(drop => Bead { place: drop.place, size: drop.size }),
     time,
   }
 }

@@ -2,6 +2,7 @@
 import random { Rng }
 import shading { sin, sqrt, vec2 }
 import ./blower { Blower, Breath }
+import ./drops { Drop }
 import ./foam/foam { Foam }
 import ./framing
 import ./hand { Hand, Touch }
@@ -12,7 +13,14 @@ pub const steps_per_second = 60
 // The frame takes the canvas's shape, but the picture always covers about this many cells.
 const picture_area: F32 = 48_000
 
-pub unique type World { foam: Foam, blower: Blower, hand: Hand = Hand(), rng: Rng, steps: Size = 0 }
+pub unique type World {
+  foam: Foam,
+  blower: Blower,
+  hand: Hand = Hand(),
+  drops: List<Drop> = [],
+  rng: Rng,
+  steps: Size = 0,
+}
 
 // `aspect` is the canvas's width over its height.
 export fn start(seed: u32, aspect: F32) -> World {
@@ -30,13 +38,14 @@ export fn step(edit world: World, touch: Touch?) {
   if touch is some(held) { world.hand.press(held, edit world.foam, edit world.rng) }
   world.blower.step(edit world.foam, edit world.rng)
   world.foam.step(edit world.rng)
+  drops.step(edit world.drops, edit world.foam, edit world.rng)
   world.steps += 1
 }
 
 export fn look_at(world: World) -> Snapshot {
   // The shaders' clock starts again every six hours, before an F32 gets too coarse for it.
   time = F32(world.steps % (6 * 3600 * steps_per_second)) / steps_per_second
-  Snapshot.of(world.foam, world.blower, time)
+  Snapshot.of(world.foam, world.blower, world.drops, time)
 }
 
 // Blows a heap of suds, with a few bubbles still falling on it, so that the frame is never bare.

@@ -2,10 +2,10 @@
 import browser
 import gpu
 import graphics { Frame, Texture }
-import shading { Camera2d, transparent, vec2 }
+import shading { Camera2d, Quad, gray, transparent, vec2 }
 import ../foam/ids { id_count }
 import ../framing
-import ../snapshot { Bubble, Snapshot }
+import ../snapshot { Bead, Bubble, Snapshot }
 import ./colors { Point }
 import ./outlines
 import ./scenery
@@ -20,6 +20,7 @@ pub fn paint(canvas: HTMLCanvasElement, seen: Snapshot) {
   camera = framing.camera(size, vec2(F32(frame.width), F32(frame.height)))
   pixel_size = camera.size.y / F32(frame.height)
   glow = paint_glow(edit frame, camera, bubbles)
+  swellings = paint_swellings(edit frame, camera, gpu.Buffer.of(seen.beads))
 
   frame.render_to_screen(scenery.night, (edit pass) => {
     pass.camera = camera
@@ -29,7 +30,8 @@ pub fn paint(canvas: HTMLCanvasElement, seen: Snapshot) {
       source = Point { ..point, place: scenery.source_of(point, size) }
       outline = outlines.outline_at(blurs, source.place)
       bubble = bubbles.items()[outline.bubble.to_int_clamped(0, id_count - 1)]
-      foam = scenery.backdrop(light) + suds.color_at(source, outline, bubble, light)
+      swelling = pixel.sample(swellings, pixel.uv).r
+      foam = scenery.backdrop(light) + suds.color_at(source, outline, bubble, light, swelling)
       scenery.framed(scenery.under_water(foam, point, size), point, size)
     })
 
@@ -41,6 +43,19 @@ pub fn paint(canvas: HTMLCanvasElement, seen: Snapshot) {
         point = Point { place: pixel.position_2d(), size: pixel_size, time }
         scenery.straw_color(point, straw, size)
       },
+    )
+  })
+}
+
+// A drop is drawn as a swelling of whatever seam it's on, so it can't be seen to stray off one.
+fn paint_swellings(edit frame: Frame, camera: Camera2d, beads: gpu.Buffer<Bead>) -> Texture {
+  frame.render_to_texture(frame.width / 2 + 1, frame.height / 2 + 1, transparent, (edit pass) => {
+    pass.camera = camera
+    pass.draw_quads(
+      beads,
+      :max,
+      bead => Quad.square(bead.place, suds.bead_reach),
+      (pixel, bead) => gray(suds.swelling_at(pixel.position_2d(), bead)).opaque(),
     )
   })
 }

@@ -1,21 +1,34 @@
 // How the foam looks: glassy bubbles, and seams of liquid that are as wide as they're wet.
 import shading { Rgb, Vec2, black, exp, mix, noise, rgb, saturate, smoothstep, sqrt, vec2, white }
-import ../snapshot { Bubble }
+import ../snapshot { Bead, Bubble }
 import ./colors { Point, coverage }
 import ./outlines { Outline }
 
 const toward_light = vec2(-0.55, -0.835)
 const liquid = rgb(0.72, 0.9, 1)
 
+pub const bead_reach: F32 = 6
+
+// A running drop is round below, and has a tail above.
+pub fn swelling_at(place: Vec2, bead: Bead) -> F32 {
+  offset = place - bead.place
+  head = exp(-offset.length_squared() * 0.55)
+  tail = smoothstep(bead_reach, 0, offset.length()) * smoothstep(0.5, -0.8, offset.y)
+  bead.size * mix(tail * 0.35, 1, head)
+}
+
 // `light` is the glow of the bubbles nearby.
-pub fn color_at(point: Point, outline: Outline, bubble: Bubble, light: Rgb) -> Rgb {
+pub fn color_at(point: Point, outline: Outline, bubble: Bubble, light: Rgb, swelling: F32) -> Rgb {
   // Wet seams swell most at the corners, where they round the bubbles off.
   rounding = saturate(0.1 + outline.wetness * 1.3)
-  half_width = max(0.04 + outline.wetness * 0.42, point.size * 0.3)
+  half_width = max(0.04 + outline.wetness * 0.42, point.size * 0.3) + swelling * 0.6
   to_seam = mix(outline.to_wall, outline.to_outline, rounding) - half_width
 
   inside = if outline.bubble < 0.5 { black } else { glass(point, outline, bubble) }
-  inside.mix(seam(point, outline, -to_seam, light), coverage(to_seam, point.size))
+  inside.mix(
+    seam(point, outline, -to_seam, light) + liquid * swelling,
+    coverage(to_seam, point.size),
+  )
 }
 
 fn glass(point: Point, outline: Outline, bubble: Bubble) -> Rgb {
