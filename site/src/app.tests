@@ -3,6 +3,7 @@
 import shading { Vec2, direction, vec2 }
 import test_tabs { BrowserTab, TestColor, css, open_blank_tab, open_tab, wait }
 import ./framing
+import ./hand { Touch }
 import ./snapshot { Bubble, Snapshot }
 import ./world
 
@@ -149,6 +150,19 @@ test "blowing makes a bubble under the pointer, and a tap of the pin pops it" wi
   expect scene.tab.attribute("Pop", "aria-pressed") == "true"
   scene.tap(place)
   expect scene.is_dark(place)
+}
+
+test "a popped bubble leaves a ring of mist" with test_tabs {
+  set_time_limit(2m)
+  scene = open_paused()
+  place = scene.highest_bubble().center
+  scene.tab.press("p")
+  scene.tap(place)
+
+  var twin = world.start(1, scene.canvas_size.x / scene.canvas_size.y)
+  world.step(edit twin, Touch { tool: :pop, place })
+  highest = world.look_at(twin).specks[..4]
+  expect scene.is_dark(place) and highest.all(speck => paleness(scene.color(speck.place)) > 70)
 }
 
 test "the foam holds still until it's played, and a new foam is different" with test_tabs {

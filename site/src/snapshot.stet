@@ -7,6 +7,7 @@ import ./foam/foam { Dye, Foam }
 import ./foam/ids { Id, id_count, open_air }
 import ./foam/sheet { Cell, Span, cell_area }
 import ./foam/survey { Pair }
+import ./spray { Speck }
 
 pub data Bubble { center: Vec2, radius: F32, dye: Dye }
 pub data Straw { tip: Vec2, dye: Dye }
@@ -21,12 +22,19 @@ pub data Snapshot {
   bubbles: List<Bubble>,
   straws: List<Straw>,
   beads: List<Bead>,
+  specks: List<Speck>,
   time: F32,
 }
 
 pub fn Snapshot.size(self) -> Vec2 { vec2(F32(@width), F32(@height)) }
 
-pub fn Snapshot.of(foam: Foam, blower: Blower, drops: [Drop], time: F32) -> Snapshot {
+pub fn Snapshot.of(
+  foam: Foam,
+  blower: Blower,
+  drops: [Drop],
+  specks: [Speck],
+  time: F32,
+) -> Snapshot {
   Snapshot {
     width: foam.sheet.width,
     height: foam.sheet.height,
@@ -35,6 +43,7 @@ pub fn Snapshot.of(foam: Foam, blower: Blower, drops: [Drop], time: F32) -> Snap
     bubbles: List.filled_by(id_count, id => Bubble.of(foam, u16(id))),
     straws: blower.straws.map(straw => Straw { tip: straw.tip, dye: straw.dye() }),
     beads: drops.map(drop => Bead { place: drop.place, size: drop.size }),
+    specks,
     time,
   }
 }

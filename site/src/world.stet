@@ -7,6 +7,7 @@ import ./foam/foam { Foam }
 import ./framing
 import ./hand { Hand, Touch }
 import ./snapshot { Snapshot }
+import ./spray { Speck }
 
 pub const steps_per_second = 60
 
@@ -18,6 +19,7 @@ pub unique type World {
   blower: Blower,
   hand: Hand = Hand(),
   drops: List<Drop> = [],
+  specks: List<Speck> = [],
   rng: Rng,
   steps: Size = 0,
 }
@@ -39,13 +41,14 @@ export fn step(edit world: World, touch: Touch?) {
   world.blower.step(edit world.foam, edit world.rng)
   world.foam.step(edit world.rng)
   drops.step(edit world.drops, edit world.foam, edit world.rng)
+  spray.step(edit world.specks, world.foam.take_shreds(), edit world.rng)
   world.steps += 1
 }
 
 export fn look_at(world: World) -> Snapshot {
   // The shaders' clock starts again every six hours, before an F32 gets too coarse for it.
   time = F32(world.steps % (6 * 3600 * steps_per_second)) / steps_per_second
-  Snapshot.of(world.foam, world.blower, world.drops, time)
+  Snapshot.of(world.foam, world.blower, world.drops, world.specks, time)
 }
 
 // Blows a heap of suds, with a few bubbles still falling on it, so that the frame is never bare.

@@ -44,6 +44,12 @@ pub fn paint(canvas: HTMLCanvasElement, seen: Snapshot) {
         scenery.straw_color(point, straw, size)
       },
     )
+    pass.draw_quads(
+      gpu.Buffer.of(seen.specks),
+      :add,
+      speck => Quad.square(speck.place, suds.speck_reach),
+      (pixel, speck) => suds.speck_color(pixel.position_2d(), speck),
+    )
   })
 }
 

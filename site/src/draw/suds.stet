@@ -1,6 +1,9 @@
 // How the foam looks: glassy bubbles, and seams of liquid that are as wide as they're wet.
-import shading { Rgb, Vec2, black, exp, mix, noise, rgb, saturate, smoothstep, sqrt, vec2, white }
+import shading {
+  Rgb, Rgba, Vec2, black, exp, mix, noise, rgb, saturate, smoothstep, sqrt, vec2, white,
+}
 import ../snapshot { Bead, Bubble }
+import ../spray { Speck }
 import ./colors { Point, coverage }
 import ./outlines { Outline }
 
@@ -71,4 +74,13 @@ fn seam(point: Point, outline: Outline, depth: F32, light: Rgb) -> Rgb {
   shimmer = noise(point.place * 0.2 + vec2(0, -point.time * 0.6))
   dry = colors.of_film(0.5 + outline.wetness * 5 + shimmer * 0.7) * 0.9 + 0.15
   dry.mix(wet, smoothstep(0.05, 0.22, outline.wetness))
+}
+
+pub const speck_reach: F32 = 1.6
+
+pub fn speck_color(place: Vec2, speck: Speck) -> Rgba {
+  distance = (place - speck.place).length()
+  core = smoothstep(0.2 + 0.25 * speck.life, 0.05, distance)
+  halo = smoothstep(speck_reach, 0, distance).powi(2) * 0.2
+  (colors.of_dye(speck.dye) * (core + halo) + white * core).with_alpha(speck.life)
 }

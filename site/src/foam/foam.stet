@@ -1,6 +1,6 @@
 // The foam as a whole: what it does by itself, and what can be done to it.
 import random { Rng }
-import shading { Vec2 }
+import shading { Vec2, vec2 }
 import ./air { Air, Side }
 import ./films { Film, Films, too_thin }
 import ./ids { BubbleId, Id, bubble_ids, id_count, open_air }
@@ -24,12 +24,16 @@ const lung_pressure: F32 = 1.6
 // A dye is a point on the color wheel, so mixing two gives a hue between them and never mud.
 pub type Dye = Vec2
 
+// A bit of a wall that has just burst.
+pub data Shred { place: Vec2, outward: Vec2, dye: Dye }
+
 pub type Foam {
   pub readonly sheet: Sheet,
   pub readonly air: Air,
   pub readonly survey: Survey,
   pub readonly films: Films,
   pub readonly dyes: List<Dye>,
+  shreds: List<Shred> = [],
 }
 
 pub fn Foam.new(width: Span, height: Span) -> Foam {
@@ -48,6 +52,9 @@ pub fn Foam.center(self, id: Id) -> Vec2? {
 pub fn Foam.fullness(self) -> F32 {
   1 - F32(@sheet.area(open_air)) / F32(@sheet.cells.size * cell_area)
 }
+
+// The shreds of the walls that have burst since this was last called.
+pub fn Foam.take_shreds(edit self) -> List<Shred> { replace(edit @shreds, []) }
 
 // ## What it does by itself
 
@@ -140,11 +147,26 @@ fn Foam.burst(edit self, wall: Pair) {
 }
 
 fn Foam.merge(edit self, from: BubbleId, into: BubbleId) {
+  @shred_walls(from, facing: into)
   amount = @air.amounts[from]
   @air.merge(from, into)
   @stain(into, @dyes[from], amount)
   @sheet.hand_over(from, into)
   @resurvey()
+}
+
+// Notes where all of a bubble's walls are, or just the one that faces another bubble.
+fn Foam.shred_walls(edit self, bubble: BubbleId, facing: BubbleId? = none) {
+  center = @survey.bodies[bubble].middle()
+  for y in 0..@sheet.height {
+    for x in 0..@sheet.width {
+      wall = Pair.at(@sheet, x, y) else continue
+      if not (wall.has(bubble) and wall.has(facing else bubble)) { continue }
+      place = vec2(F32(x), F32(y))
+      outward = (place - center).normalize_or_zero()
+      @shreds.push(Shred { place, outward, dye: @dyes[bubble] })
+    }
+  }
 }
 
 // Mixes in the dye of some air that the bubble has just been given.
@@ -195,6 +217,7 @@ pub fn Foam.inflate(edit self, bubble: BubbleId, amount: Size) -> Bool {
 pub fn Foam.pop(edit self, bubble: BubbleId) {
   claim @air.amounts.sum() == old @air.amounts.sum() - old @air.amounts[bubble]
 
+  @shred_walls(bubble)
   @air.release(bubble)
   @sheet.hand_over(bubble, open_air)
   @resurvey()

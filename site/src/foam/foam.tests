@@ -44,6 +44,7 @@ test "a dry wall between bubbles bursts, and they pool their air and dye" {
   hold(edit foam, 2500, wall: Pair { low: 1, high: 2 })
   expect foam.air.amounts[1..3] == [0, 800 * cell_area]
   expect (foam.dyes[2] - vec2(0.25, 0.75)).length() < 0.01
+  expect foam.take_shreds().map(shred => shred.place.x) == List.filled(20, F32(10))
 }
 
 test "a dry wall at the top lets its bubble out" {

@@ -10,6 +10,8 @@ pub fn Pair.between(a: Id, b: Id) -> Pair? {
   if a == b { none } else { Pair { low: min(a, b), high: max(a, b) } }
 }
 
+pub fn Pair.has(self, id: Id) -> Bool { id == @low or id == @high }
+
 // The wall that runs along the left or the top of a cell.
 pub fn Pair.at(sheet: Sheet, x: Int, y: Int) -> Pair? {
   here = owner(sheet, x, y)
