@@ -4,7 +4,8 @@ import shading { Vec2, direction, vec2 }
 import test_tabs { BrowserTab, TestColor, css, open_blank_tab, open_tab, wait }
 import ./framing
 import ./hand { Touch }
-import ./snapshot { Bubble, Snapshot }
+import ./looks { Look }
+import ./snapshot { Snapshot }
 import ./world
 
 data Scene { tab: BrowserTab, canvas_size: Vec2, first: Snapshot }
@@ -61,15 +62,19 @@ fn Scene.tap(self, place: Vec2) {
   redraw(@tab)
 }
 
+fn Scene.hues(self, bubbles: [Look]) -> List<Str> {
+  bubbles.map(bubble => hue_name(@color(bubble.center)))
+}
+
 fn Scene.is_dark(self, place: Vec2) -> Bool { brightness(@color(place)) < 55 }
 
-fn Scene.large_bubbles(self) -> List<Bubble> { @first.bubbles.filter(bubble => bubble.radius > 6) }
+fn Scene.large_bubbles(self) -> List<Look> { @first.bubbles.filter(bubble => bubble.radius > 6) }
 
-fn Scene.bubble_dyed(self, dye: Vec2) -> Bubble {
+fn Scene.bubble_dyed(self, dye: Vec2) -> Look {
   @large_bubbles().max_by(bubble => bubble.dye.dot(dye)) else panic("There's no foam.")
 }
 
-fn Scene.highest_bubble(self) -> Bubble {
+fn Scene.highest_bubble(self) -> Look {
   @large_bubbles().min_by(bubble => bubble.center.y) else panic("There's no foam.")
 }
 
@@ -94,15 +99,28 @@ fn hue_name(color: TestColor) -> Str {
 test "bubbles are drawn where they are, in their dyes, with a glint" with test_tabs {
   set_time_limit(2m)
   scene = open_paused()
-  for (dye, name) in [(red, "red"), (green, "green"), (blue, "blue")] {
-    expect hue_name(scene.color(scene.bubble_dyed(dye).center)) == name
-  }
-
+  expect scene.hues([red, green, blue].map(dye => scene.bubble_dyed(dye)))
+    == ["red", "green", "blue"]
   expect scene.is_dark(scene.clearing())
   bubble = scene.highest_bubble()
   toward_window =
     List.filled_by(8, k => vec2(-0.55, -0.835) * bubble.radius * (0.4 + F32(k) * 0.04))
   expect toward_window.any(offset => paleness(scene.color(bubble.center + offset)) > 170)
+}
+
+test "bubbles can be tinted by their sides or their pressure" with test_tabs {
+  set_time_limit(2m)
+  scene = open_paused()
+  by_sides = scene.large_bubbles().sorted_by(bubble => bubble.sides)
+  hexagon = by_sides.first_where(bubble => bubble.sides > 5.9) else panic("There's no hexagon.")
+  scene.tab.click("Sides")
+  redraw(scene.tab)
+  expect scene.hues([by_sides[0], hexagon, by_sides[by_sides.size - 1]]) == ["red", "green", "blue"]
+
+  by_pressure = scene.large_bubbles().sorted_by(bubble => bubble.tightness)
+  scene.tab.click("Pressure")
+  redraw(scene.tab)
+  expect scene.hues([by_pressure[0], by_pressure[by_pressure.size - 1]]) == ["blue", "red"]
 }
 
 test "a pale seam runs round a bubble, and drops shine on the seams" with test_tabs {

@@ -2,10 +2,12 @@
 import icons { Drawing, Icon }
 import widgets/shortcuts { Command, Listener }
 import ./hand { Tool }
+import ./looks { Tint }
 
-type Choice = use_tool(Tool) | toggle_pause | start_over
+type Choice = use_tool(Tool) | tint_by(Tint) | toggle_pause | start_over
 
 pub var tool = Tool.blow
+pub var tint = Tint.dye
 pub var is_paused = Window.matches_media("(prefers-reduced-motion: reduce)")
 pub var seed: u32 = 1
 var listener = Listener()
@@ -14,6 +16,9 @@ live commands: List<Command<Choice>> = [
   Command { id: :use_tool(:blow), label: "Blow", keys: "b" },
   Command { id: :use_tool(:pop), label: "Pop", keys: "p" },
   Command { id: :use_tool(:wet), label: "Wet", keys: "w" },
+  Command { id: :tint_by(:dye), label: "Dye", keys: "1" },
+  Command { id: :tint_by(:sides), label: "Sides", keys: "2" },
+  Command { id: :tint_by(:pressure), label: "Pressure", keys: "3" },
   Command { id: :toggle_pause, label: if @is_paused { "Play" } else { "Pause" }, keys: "k" },
   Command { id: :start_over, label: "New foam", keys: "n" },
 ]
@@ -31,6 +36,7 @@ pub fn press_key(event: KeyEvent) {
 fn choose(choice: Choice) {
   match choice {
     :use_tool(chosen) => @tool = chosen
+    :tint_by(chosen) => @tint = chosen
     :toggle_pause => @is_paused = not @is_paused
     :start_over => @seed = u32(Random.below(1 << 32))
   }
@@ -42,6 +48,11 @@ pub view Toolbar() {
       <Button choice={:use_tool(:blow)} icon={icons.wind} is_on={@tool == :blow}/>
       <Button choice={:use_tool(:pop)} icon={icons.pin} is_on={@tool == :pop}/>
       <Button choice={:use_tool(:wet)} icon={icons.droplets} is_on={@tool == :wet}/>
+    </div>
+    <div class="segmented" role="group" aria-label="Tint">
+      <Button choice={:tint_by(:dye)} icon={icons.palette} is_on={@tint == :dye}/>
+      <Button choice={:tint_by(:sides)} icon={icons.hexagon} is_on={@tint == :sides}/>
+      <Button choice={:tint_by(:pressure)} icon={icons.gauge} is_on={@tint == :pressure}/>
     </div>
     <div class="segmented playback" role="group" aria-label="Time">
       <Button choice={:toggle_pause} icon={if @is_paused { icons.play } else { icons.pause }}/>

@@ -1,15 +1,11 @@
 // What the page needs to draw one frame, in a form that's quick to send to the GPU.
-import math { pi }
-import shading { Vec2, sqrt, vec2 }
-import ./blower { Blower }
-import ./drops { Drop }
+import shading { Vec2, vec2 }
 import ./foam/foam { Dye, Foam }
-import ./foam/ids { Id, id_count, open_air }
 import ./foam/sheet { Cell, Span, cell_area }
 import ./foam/survey { Pair }
+import ./looks { Look }
 import ./spray { Speck }
 
-pub data Bubble { center: Vec2, radius: F32, dye: Dye }
 pub data Straw { tip: Vec2, dye: Dye }
 pub data Bead { place: Vec2, size: F32 }
 
@@ -19,7 +15,7 @@ pub data Snapshot {
   height: Span,
   cells: List<u32>,
   wetness: List<F32>,
-  bubbles: List<Bubble>,
+  bubbles: List<Look>,
   straws: List<Straw>,
   beads: List<Bead>,
   specks: List<Speck>,
@@ -28,35 +24,7 @@ pub data Snapshot {
 
 pub fn Snapshot.size(self) -> Vec2 { vec2(F32(@width), F32(@height)) }
 
-pub fn Snapshot.of(
-  foam: Foam,
-  blower: Blower,
-  drops: [Drop],
-  specks: [Speck],
-  time: F32,
-) -> Snapshot {
-  Snapshot {
-    width: foam.sheet.width,
-    height: foam.sheet.height,
-    cells: foam.sheet.cells.map(pack),
-    wetness: wetness_of_cells(foam),
-    bubbles: List.filled_by(id_count, id => Bubble.of(foam, u16(id))),
-    straws: blower.straws.map(straw => Straw { tip: straw.tip, dye: straw.dye() }),
-    beads: drops.map(drop => Bead { place: drop.place, size: drop.size }),
-    specks,
-    time,
-  }
-}
-
-fn Bubble.of(foam: Foam, id: Id) -> Bubble {
-  Bubble {
-    center: foam.survey.bodies[id].middle(),
-    radius: if id == open_air { 0 } else { sqrt(F32(foam.sheet.area(id)) / cell_area / pi) },
-    dye: foam.dyes[id],
-  }
-}
-
-fn wetness_of_cells(foam: Foam) -> List<F32> {
+pub fn wetness_of_cells(foam: Foam) -> List<F32> {
   var wetness = List<F32>()
   for y in 0..foam.sheet.height {
     for x in 0..foam.sheet.width { wetness.push(wetness_at(foam, x, y) else 0) }
@@ -70,7 +38,7 @@ fn wetness_at(foam: Foam, x: Int, y: Int) -> F32? {
   max(film.wetness(), 0.001)
 }
 
-fn pack(cell: Cell) -> u32 {
+pub fn pack(cell: Cell) -> u32 {
   u32(cell.owner) | (u32(cell.rival) << 10) | (u32(cell.rival_share) << 20)
 }
 

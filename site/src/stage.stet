@@ -85,7 +85,7 @@ task play {
     }
 
     graphics.resize_to_display(canvas, most_pixels)
-    painter.paint(canvas, world.look_at(suds))
+    painter.paint(canvas, world.look_at(suds), controls.tint)
   }
 }
 

@@ -6,7 +6,8 @@ import ./drops { Drop }
 import ./foam/foam { Foam }
 import ./framing
 import ./hand { Hand, Touch }
-import ./snapshot { Snapshot }
+import ./looks { Look }
+import ./snapshot { Bead, Snapshot, Straw }
 import ./spray { Speck }
 
 pub const steps_per_second = 60
@@ -20,6 +21,7 @@ pub unique type World {
   hand: Hand = Hand(),
   drops: List<Drop> = [],
   specks: List<Speck> = [],
+  looks: List<Look> = looks.none_yet(),
   rng: Rng,
   steps: Size = 0,
 }
@@ -42,13 +44,24 @@ export fn step(edit world: World, touch: Touch?) {
   world.foam.step(edit world.rng)
   drops.step(edit world.drops, edit world.foam, edit world.rng)
   spray.step(edit world.specks, world.foam.take_shreds(), edit world.rng)
+  world.looks = looks.follow(world.looks, world.foam)
   world.steps += 1
 }
 
 export fn look_at(world: World) -> Snapshot {
   // The shaders' clock starts again every six hours, before an F32 gets too coarse for it.
   time = F32(world.steps % (6 * 3600 * steps_per_second)) / steps_per_second
-  Snapshot.of(world.foam, world.blower, world.drops, world.specks, time)
+  Snapshot {
+    width: world.foam.sheet.width,
+    height: world.foam.sheet.height,
+    cells: world.foam.sheet.cells.map(snapshot.pack),
+    wetness: snapshot.wetness_of_cells(world.foam),
+    bubbles: world.looks,
+    straws: world.blower.straws.map(straw => Straw { tip: straw.tip, dye: straw.dye() }),
+    beads: world.drops.map(drop => Bead { place: drop.place, size: drop.size }),
+    specks: world.specks,
+    time,
+  }
 }
 
 // Blows a heap of suds, with a few bubbles still falling on it, so that the frame is never bare.

@@ -5,16 +5,17 @@ import graphics { Frame, Texture }
 import shading { Camera2d, Quad, gray, transparent, vec2 }
 import ../foam/ids { id_count }
 import ../framing
-import ../snapshot { Bead, Bubble, Snapshot }
+import ../looks { Look, Tint }
+import ../snapshot { Bead, Snapshot }
 import ./colors { Point }
 import ./outlines
 import ./scenery
 import ./suds
 
-pub fn paint(canvas: HTMLCanvasElement, seen: Snapshot) {
+pub fn paint(canvas: HTMLCanvasElement, seen: Snapshot, tint: Tint) {
   (size, time) = (seen.size(), seen.time)
   blurs = outlines.blur(seen)
-  bubbles = gpu.Buffer.of(seen.bubbles)
+  bubbles = gpu.Buffer.of(seen.bubbles.map(bubble => bubble.tinted(tint)))
 
   var frame = Frame.new(canvas)
   camera = framing.camera(size, vec2(F32(frame.width), F32(frame.height)))
@@ -67,7 +68,7 @@ fn paint_swellings(edit frame: Frame, camera: Camera2d, beads: gpu.Buffer<Bead>)
 }
 
 // The glow is so soft that a small picture of it is enough.
-fn paint_glow(edit frame: Frame, camera: Camera2d, bubbles: gpu.Buffer<Bubble>) -> Texture {
+fn paint_glow(edit frame: Frame, camera: Camera2d, bubbles: gpu.Buffer<Look>) -> Texture {
   frame.render_to_texture(160, 120, transparent, (edit pass) => {
     pass.camera = camera
     pass.draw_quads(

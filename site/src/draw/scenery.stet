@@ -1,7 +1,8 @@
 // What's around the foam: its glow, the trough that it stands in, the frame and the straws.
 import shading { Quad, Rgb, Rgba, Vec2, exp, noise, rgb, saturate, sin, smoothstep, vec2, white }
 import ../framing { trough_depth }
-import ../snapshot { Bubble, Straw }
+import ../looks { Look }
+import ../snapshot { Straw }
 import ./colors { Point, coverage }
 
 pub const night = rgb(0.003, 0.0048, 0.0103)
@@ -13,11 +14,11 @@ const straw_radius: F32 = 1
 
 // ## The light that bubbles cast behind them
 
-pub fn glow_quad(bubble: Bubble) -> Quad {
+pub fn glow_quad(bubble: Look) -> Quad {
   Quad.square(bubble.center, bubble.radius + min(bubble.radius * 2.5, 26))
 }
 
-pub fn glow(place: Vec2, bubble: Bubble) -> Rgba {
+pub fn glow(place: Vec2, bubble: Look) -> Rgba {
   reach = max(glow_quad(bubble).across.x, 1)
   nearness = smoothstep(reach, 0, (place - bubble.center).length())
   colors.of_dye(bubble.dye).with_alpha(nearness * nearness * 0.45)

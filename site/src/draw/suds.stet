@@ -2,7 +2,8 @@
 import shading {
   Rgb, Rgba, Vec2, black, exp, mix, noise, rgb, saturate, smoothstep, sqrt, vec2, white,
 }
-import ../snapshot { Bead, Bubble }
+import ../looks { Look }
+import ../snapshot { Bead }
 import ../spray { Speck }
 import ./colors { Point, coverage }
 import ./outlines { Outline }
@@ -21,7 +22,7 @@ pub fn swelling_at(place: Vec2, bead: Bead) -> F32 {
 }
 
 // `light` is the glow of the bubbles nearby.
-pub fn color_at(point: Point, outline: Outline, bubble: Bubble, light: Rgb, swelling: F32) -> Rgb {
+pub fn color_at(point: Point, outline: Outline, bubble: Look, light: Rgb, swelling: F32) -> Rgb {
   // Wet seams swell most at the corners, where they round the bubbles off.
   rounding = saturate(0.1 + outline.wetness * 1.3)
   half_width = max(0.04 + outline.wetness * 0.42, point.size * 0.3) + swelling * 0.6
@@ -34,7 +35,7 @@ pub fn color_at(point: Point, outline: Outline, bubble: Bubble, light: Rgb, swel
   )
 }
 
-fn glass(point: Point, outline: Outline, bubble: Bubble) -> Rgb {
+fn glass(point: Point, outline: Outline, bubble: Look) -> Rgb {
   // The film is a dome over the whole bubble, which bends down more steeply at the outline.
   from_center = (point.place - bubble.center) / max(bubble.radius, 1)
   rim = smoothstep(4.4, -0.6, outline.to_outline).powi(2)
@@ -51,7 +52,7 @@ fn glass(point: Point, outline: Outline, bubble: Bubble) -> Rgb {
 }
 
 // Bands of color, which swirl slowly over the dome.
-fn sheen(point: Point, tilt: Vec2, bubble: Bubble) -> Rgb {
+fn sheen(point: Point, tilt: Vec2, bubble: Look) -> Rgb {
   on_dome = tilt * (0.5 * sqrt(bubble.radius)) + bubble.center * 0.04
   eddy = noise(on_dome + vec2(point.time * 0.11, 0))
   swirl = noise(on_dome * 1.3 + vec2(eddy * 2.5, eddy - point.time * 0.13))

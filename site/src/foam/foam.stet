@@ -42,11 +42,12 @@ pub fn Foam.new(width: Span, height: Span) -> Foam {
   Foam { sheet, air: Air(), survey, films: Films(), dyes: List.filled(id_count, Vec2.zero()) }
 }
 
-// Where a bubble's middle is, if it's on the sheet.
-pub fn Foam.center(self, id: Id) -> Vec2? {
-  body = @survey.bodies[id]
-  if body.count > 0 { body.middle() } else { none }
-}
+// The bubbles that the last survey found.
+pub fn Foam.bubbles(self) -> List<BubbleId> { bubble_ids.filter(id => @is_surveyed(id)) }
+
+fn Foam.is_surveyed(self, id: Id) -> Bool { @survey.bodies[id].count > 0 }
+
+pub fn Foam.pressure(self, id: Id) -> F32 { tension.pressure(@sheet, @air, id) }
 
 // The part of the frame that bubbles cover, from 0 to 1.
 pub fn Foam.fullness(self) -> F32 {
@@ -92,7 +93,7 @@ fn Foam.age(edit self, edit rng: Rng) {
 
 fn Foam.trade(edit self, wall: Pair, film: Film, edit rng: Rng) {
   if wall.low == open_air { return }
-  gap = tension.pressure(@sheet, @air, wall.low) - tension.pressure(@sheet, @air, wall.high)
+  gap = @pressure(wall.low) - @pressure(wall.high)
 
   // Most flows are only a unit or two, so they're rounded at random to come out right on average.
   flow = (permeability * F32(film.length) * gap.abs() + F32(rng.float())).to_int_clamped(0, 1 << 20)
@@ -200,7 +201,7 @@ pub fn Foam.start_bubble(edit self, place: Vec2, dye: Dye) -> BubbleId? {
 
 fn Foam.unused_id(self) -> BubbleId? {
   for id in bubble_ids {
-    if @air.amounts[id] == 0 and @sheet.area(id) == 0 and @center(id) is none { return id }
+    if @air.amounts[id] == 0 and @sheet.area(id) == 0 and not @is_surveyed(id) { return id }
   }
 
   none
@@ -209,7 +210,7 @@ fn Foam.unused_id(self) -> BubbleId? {
 // Returns false if the bubble has gone, or is too tight to take any more.
 pub fn Foam.inflate(edit self, bubble: BubbleId, amount: Size) -> Bool {
   if @sheet.area(bubble) == 0 { return false }
-  if tension.pressure(@sheet, @air, bubble) > lung_pressure { return false }
+  if @pressure(bubble) > lung_pressure { return false }
   @air.blow(bubble, amount)
   true
 }

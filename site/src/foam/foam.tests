@@ -25,7 +25,7 @@ fn hold(edit foam: Foam, steps: Int, wall: Pair? = none, thickness: Int = 0) {
 test "large bubbles swallow a small one, and get all of its air" {
   var foam = foam_like(["11222", "11422", "33333"])
   hold(edit foam, 1500)
-  expect foam.center(4) is none and foam.air.amounts[4] == 0
+  expect foam.bubbles() == [1, 2, 3] and foam.air.amounts[4] == 0
   expect foam.air.amounts[1..4].sum() == 1500 * cell_area
 }
 

@@ -32,19 +32,36 @@ fn Tally.add(edit self, place: Vec2) {
 pub fn Tally.middle(self) -> Vec2 { @sum / F32(max(@count, 1)) }
 
 // `bodies` tallies the cells that each bubble owns, and `walls` the cell edges along each wall.
+// `sides` counts each bubble's walls, and the sides of the frame that it touches.
 pub type Survey {
   pub readonly bodies: List<Tally>,
+  pub readonly sides: List<Int>,
   pub readonly walls: Map<Pair, Tally> = Map(),
   pub readonly corners: List<Corner> = [],
 }
 
 pub fn Survey.of(sheet: Sheet) -> Survey {
-  var survey = Survey { bodies: List.filled(id_count, Tally {}) }
+  var survey = Survey { bodies: List.filled(id_count, Tally {}), sides: List.filled(id_count, 0) }
   for y in 0..sheet.height {
     for x in 0..sheet.width { survey.visit(sheet, x, y) }
   }
 
+  survey.count_sides(sheet)
   survey
+}
+
+fn Survey.count_sides(edit self, sheet: Sheet) {
+  for pair, _ in @walls {
+    @sides[pair.low] += 1
+    @sides[pair.high] += 1
+  }
+
+  left = List.filled_by(sheet.height, y => owner(sheet, 0, y))
+  right = List.filled_by(sheet.height, y => owner(sheet, sheet.width - 1, y))
+  floor = List.filled_by(sheet.width, x => owner(sheet, x, sheet.height - 1))
+  for edge in [left, right, floor] {
+    for id in Set.of(edge) { @sides[id] += 1 }
+  }
 }
 
 fn Survey.visit(edit self, sheet: Sheet, x: Int, y: Int) {

@@ -18,3 +18,8 @@ test "a bubble at the top of the frame has a wall with the open air" {
   expect wall(survey, open_air, 1) == some((20, vec2(10, 0)))
   expect wall(survey, open_air, 2) is none
 }
+
+test "a bubble's sides are its walls, and the sides of the frame that it touches" {
+  expect Survey.of(sketch(["000", "122", "333"])).sides[1..4] == [4, 4, 5]
+  expect Survey.of(sketch(["000", "010", "000"])).sides[1] == 1
+}
