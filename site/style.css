@@ -2,21 +2,59 @@
 @palette { color: #5aa9d6; gray: cool }
 
 /* This is the same color as `night` in src/draw/scenery.stet, so the canvas has no visible edge. */
-html, body, main { margin: 0; background: #0a0f1a; }
+html, body, main, .stage p { margin: 0; background: #0a0f1a; }
 
 main { display: grid; grid-template: auto minmax(0, 1fr) auto / minmax(0, 1fr); height: 100dvh; }
 
-header { display: flex; align-items: center; justify-content: space-between; gap: 0.25rem 1.5rem; padding: 0.6rem 1.25rem 0.2rem; }
+/* The header's height is fixed, so that the frame doesn't move when its words change. */
+header {
+  display: grid;
+  grid-template: 3rem / 1fr 15rem auto;
+  align-items: center;
+  gap: 0 1.5rem;
+  padding: 0.6rem 1.25rem 0.15rem;
+}
 h1 { font: italic 400 1.45rem/1.2 Georgia, "Times New Roman", serif; color: #ecd3a2; }
-hgroup p { margin: 0; font-size: 0.85rem; }
+hgroup p { margin: 0; font-size: 0.8rem; white-space: nowrap; }
+
+.figures { display: flex; justify-content: space-between; gap: 1rem; margin: 0; white-space: nowrap; }
+.figures div { display: block; text-align: right; }
+.figures div + div { min-width: 4.8rem; }
+.figures dd { margin: 0; font-size: 0.9rem; font-variant-numeric: tabular-nums; }
+.figures dt, .legend { font-size: 0.72rem; line-height: 1.3; color: var(--muted-foreground); }
+
+.legend ol { display: flex; align-items: end; gap: 3px; height: 2.4rem; margin: 0; padding: 0; list-style: none; }
+.legend li { flex: 1; margin: 0; text-align: center; }
+.legend li div { border-radius: 3px 3px 0 0; transition: height 0.25s; }
+.legend .scale {
+  display: flex;
+  justify-content: space-between;
+  padding-top: 0.8rem;
+  background: linear-gradient(in oklch to right, oklch(0.76 0.17 206), oklch(0.76 0.17 315), oklch(0.76 0.17 64)) top / 100% 0.6rem no-repeat;
+}
 
 .stage { position: relative; display: grid; place-items: center; margin-inline: 0.5rem; }
 .stage canvas { position: absolute; inset: 0; width: 100%; height: 100%; touch-action: none; cursor: crosshair; }
-.stage p { position: relative; padding: 0.5rem 1rem; background: #0a0f1a; }
+.stage p { position: relative; padding: 0.5rem 1rem; }
 
 footer { display: flex; flex-wrap: wrap; justify-content: center; gap: 0.4rem 1rem; padding: 0.3rem 0.5rem 0.7rem; }
 
-@media (max-width: 820px) {
+@media (max-width: 1040px) {
+  header { grid-template: 3rem 2.5rem / 1fr auto; }
+  .legend { grid-area: 2 / 1 / 3 / -1; }
   footer { column-gap: 0.4rem; }
   .playback span { display: none; }
+}
+
+@media (max-width: 760px) {
+  header { grid-template: 3rem 2.5rem 2.5rem / minmax(0, 1fr); }
+  .legend { grid-row: 3; }
+  .figures { gap: 0; }
+}
+
+/* A phone on its side needs all of its height for the foam. */
+@media (max-height: 480px) {
+  header { grid-template: 2.5rem / 1fr auto; padding-block: 0.25rem 0; }
+  header hgroup { display: none; }
+  .legend { grid-area: 1 / 1; }
 }

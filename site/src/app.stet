@@ -2,6 +2,7 @@
 import site
 import widgets/tooltips { Tooltips }
 import ./controls { Toolbar }
+import ./readout { Figures, Legend }
 import ./stage { Stage }
 
 const config = site.Config { wasm: ["site/src/world"] }
@@ -13,6 +14,10 @@ view Page() {
         <h1>"The Slow Life of Foam"</h1>
         <p>{controls.hint(controls.tool)}</p>
       </hgroup>
+      if stage.latest_census is some(census) {
+        <Legend census={census} tint={controls.tint}/>
+        <Figures census={census}/>
+      }
     </header>
     <Stage/>
     <Toolbar/>

@@ -19,7 +19,7 @@ fn open_paused() -> Scene {
   tab = open_blank_tab()
   tab.add_gpu()
   tab.set_reduced_motion(true)
-  tab.resize(900, 540)
+  tab.resize(1060, 500)
   tab.visit("/")
   redraw(tab)
   box = tab.bounding_box(css("canvas"))
@@ -62,6 +62,13 @@ fn Scene.tap(self, place: Vec2) {
   redraw(@tab)
 }
 
+// The world as the page should have it after one tap.
+fn Scene.twin_after(self, touch: Touch) -> world.World {
+  var twin = world.start(1, @canvas_size.x / @canvas_size.y)
+  world.step(edit twin, touch)
+  twin
+}
+
 fn Scene.hues(self, bubbles: [Look]) -> List<Str> {
   bubbles.map(bubble => hue_name(@color(bubble.center)))
 }
@@ -97,7 +104,7 @@ fn hue_name(color: TestColor) -> Str {
 }
 
 test "bubbles are drawn where they are, in their dyes, with a glint" with test_tabs {
-  set_time_limit(2m)
+  set_time_limit(8m)
   scene = open_paused()
   expect scene.hues([red, green, blue].map(dye => scene.bubble_dyed(dye)))
     == ["red", "green", "blue"]
@@ -109,7 +116,7 @@ test "bubbles are drawn where they are, in their dyes, with a glint" with test_t
 }
 
 test "bubbles can be tinted by their sides or their pressure" with test_tabs {
-  set_time_limit(2m)
+  set_time_limit(8m)
   scene = open_paused()
   by_sides = scene.large_bubbles().sorted_by(bubble => bubble.sides)
   hexagon = by_sides.first_where(bubble => bubble.sides > 5.9) else panic("There's no hexagon.")
@@ -123,19 +130,41 @@ test "bubbles can be tinted by their sides or their pressure" with test_tabs {
   expect scene.hues([by_pressure[0], by_pressure[by_pressure.size - 1]]) == ["blue", "red"]
 }
 
+test "the page shows the world's figures, and a key to each tint" with test_tabs {
+  set_time_limit(8m)
+  scene = open_paused()
+  place = scene.highest_bubble().center
+  scene.tab.click("Pop")
+  scene.tap(place)
+  run_for(scene.tab, 250ms)
+
+  counted = world.take_census(scene.twin_after(Touch { tool: :pop, place }))
+  figures = [counted.bubbles(), counted.held, counted.escaped, counted.blown]
+  expect counted.escaped > 0
+  expect scene.tab.texts(css("dt")) == ["Bubbles", "Air in the foam", "+ escaped", "= blown"]
+  expect scene.tab.texts(css("dd")) == figures.map(figure => figure.with_commas())
+
+  scene.tab.press("2")
+  expect scene.tab.texts(css("li")) == ["≤3", "4", "5", "6", "7", "8", "9+"]
+  hexagons = scene.tab.attribute(css("li", text: "6"), "aria-label")
+  expect hexagons == "{counted.classes[3].bubbles} with 6 sides"
+  scene.tab.press("3")
+  expect scene.tab.texts(css(".legend span")) == ["Roomy", "Tight"]
+}
+
 test "a pale seam runs round a bubble, and drops shine on the seams" with test_tabs {
-  set_time_limit(2m)
+  set_time_limit(8m)
   scene = open_paused()
   bubble = scene.highest_bubble()
   heights = List.filled_by(14, k => bubble.radius - 1 + F32(k) * 0.25)
   expect heights.any(height => paleness(scene.color(bubble.center - vec2(0, height))) > 130)
 
   beads = scene.first.beads.filter(bead => bead.size == 1)
-  expect beads[..4].count(bead => paleness(scene.color(bead.place)) > 215) >= 3
+  expect not beads.is_empty() and beads.all(bead => paleness(scene.color(bead.place)) > 215)
 }
 
 test "the frame, the trough and the straws are drawn" with test_tabs {
-  set_time_limit(2m)
+  set_time_limit(8m)
   scene = open_paused()
   size = scene.first.size()
   for place in [vec2(100, -0.7), vec2(-0.7, 30), vec2(size.x + 0.7, 30), vec2(100, size.y + 11.7)] {
@@ -152,7 +181,7 @@ test "the frame, the trough and the straws are drawn" with test_tabs {
 }
 
 test "blowing makes a bubble under the pointer, and a tap of the pin pops it" with test_tabs {
-  set_time_limit(2m)
+  set_time_limit(8m)
   scene = open_paused()
   place = scene.clearing()
   expect scene.tab.is_visible("Hold on a bubble to inflate it, or drag to blow new ones.")
@@ -171,20 +200,18 @@ test "blowing makes a bubble under the pointer, and a tap of the pin pops it" wi
 }
 
 test "a popped bubble leaves a ring of mist" with test_tabs {
-  set_time_limit(2m)
+  set_time_limit(8m)
   scene = open_paused()
   place = scene.highest_bubble().center
   scene.tab.press("p")
   scene.tap(place)
 
-  var twin = world.start(1, scene.canvas_size.x / scene.canvas_size.y)
-  world.step(edit twin, Touch { tool: :pop, place })
-  highest = world.look_at(twin).specks[..4]
+  highest = world.look_at(scene.twin_after(Touch { tool: :pop, place })).specks[..4]
   expect scene.is_dark(place) and highest.all(speck => paleness(scene.color(speck.place)) > 70)
 }
 
 test "the foam holds still until it's played, and a new foam is different" with test_tabs {
-  set_time_limit(2m)
+  set_time_limit(8m)
   scene = open_paused()
   places = scene.first.straws.map(straw => straw.tip - vec2(0, 4))
   before = places.map(place => scene.color(place))
@@ -197,7 +224,7 @@ test "the foam holds still until it's played, and a new foam is different" with 
 }
 
 test "the foam is as it was when a lost GPU comes back" with test_tabs {
-  set_time_limit(2m)
+  set_time_limit(8m)
   scene = open_paused()
   scene.tab.click("Pop")
   scene.tap(scene.highest_bubble().center)

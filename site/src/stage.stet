@@ -3,6 +3,7 @@ import browser
 import gpu
 import graphics
 import shading { Vec2, vec2 }
+import ./census { Census }
 import ./controls
 import ./draw/painter
 import ./framing
@@ -11,12 +12,16 @@ import ./world
 
 const step_ms = 1000.0 / world.steps_per_second
 
+// Figures that changed on every frame couldn't be read.
+const census_ms = 250.0
+
 // Every pixel takes a lot of shading, so a very large canvas is drawn a little softer.
 const most_pixels = 3_000_000
 
 // The place and the size are in the page's pixels. Of several fingers, only the latest counts.
 data Press { pointer: Int, place: Vec2, canvas_size: Vec2 }
 
+pub var latest_census: Census? = none
 var screen: HTMLCanvasElement? = none
 var has_gpu: Bool? = none
 var held: Press? = none
@@ -66,7 +71,7 @@ task play {
   run while @screen is some(canvas)
   restart on controls.seed
 
-  var last_frame = await Window.next_frame(), unspent = step_ms / 4.0
+  var last_frame = await Window.next_frame(), unspent = step_ms / 4.0, next_census = 0.0
   aspect = F32(canvas.client_width) / F32(max(canvas.client_height, 1))
   var suds = world.start(controls.seed, aspect)
   sheet_size = world.look_at(suds).size()
@@ -82,6 +87,10 @@ task play {
       touch = next_touch(sheet_size)
       if not controls.is_paused or touch is not none { world.step(edit suds, touch) }
       unspent -= step_ms
+    }
+
+    if now >= next_census {
+      (@latest_census, next_census) = (world.take_census(suds), now + census_ms)
     }
 
     graphics.resize_to_display(canvas, most_pixels)

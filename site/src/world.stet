@@ -2,6 +2,7 @@
 import random { Rng }
 import shading { sin, sqrt, vec2 }
 import ./blower { Blower, Breath }
+import ./census { Census }
 import ./drops { Drop }
 import ./foam/foam { Foam }
 import ./framing
@@ -63,6 +64,8 @@ export fn look_at(world: World) -> Snapshot {
     time,
   }
 }
+
+export fn take_census(world: World) -> Census { Census.of(world.foam) }
 
 // Blows a heap of suds, with a few bubbles still falling on it, so that the frame is never bare.
 fn World.lather(edit self) {
