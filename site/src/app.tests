@@ -30,7 +30,7 @@ fn open_paused() -> Scene {
 // Drawing is slow in a test, so it's only on for the frames that are looked at.
 fn redraw(tab: BrowserTab) {
   tab.set_gpu_drawing(true)
-  wait(50ms)
+  wait(34ms)
 }
 
 fn run_for(tab: BrowserTab, time: Duration) {

@@ -5,10 +5,10 @@ import graphics
 import shading { Vec2, vec2 }
 import ./census { Census }
 import ./controls
-import ./draw/painter
+import ./draw/painter { Picture }
 import ./framing
 import ./hand { Touch }
-import ./world
+import ./world { World }
 
 const step_ms = 1000.0 / world.steps_per_second
 
@@ -24,6 +24,7 @@ data Press { pointer: Int, place: Vec2, canvas_size: Vec2 }
 pub var latest_census: Census? = none
 var screen: HTMLCanvasElement? = none
 var has_gpu: Bool? = none
+var was_gpu_lost = false
 var held: Press? = none
 
 // A quick tap can begin and end between two steps, so it's kept until one has seen it.
@@ -60,7 +61,7 @@ task find_gpu {
     @has_gpu = await gpu.start()
     if @has_gpu == true {
       await gpu.lost()
-      @has_gpu = none
+      (@has_gpu, @was_gpu_lost) = (none, true)
     }
 
     await sleep(2s)
@@ -71,31 +72,61 @@ task play {
   run while @screen is some(canvas)
   restart on controls.seed
 
-  var last_frame = await Window.next_frame(), unspent = step_ms / 4.0, next_census = 0.0
-  aspect = F32(canvas.client_width) / F32(max(canvas.client_height, 1))
-  var suds = world.start(controls.seed, aspect)
-  sheet_size = world.look_at(suds).size()
+  var last_frame = await Window.next_frame()
+  var show = Show(F32(canvas.client_width) / F32(max(canvas.client_height, 1)))
   loop {
     now = await Window.next_frame()
+    if replace(edit @was_gpu_lost, false) { show.picture = none }
+    if @has_gpu == true {
+      show.advance(now - last_frame)
+      show.report(now)
+      show.draw(canvas)
+    }
 
-    // Steps are all the same length. A slow device takes two at most, and so sees a slower foam.
-    unspent = min(unspent + now - last_frame, 2.25 * step_ms)
     last_frame = now
-    if @has_gpu != true { continue }
-
-    while unspent >= step_ms {
-      touch = next_touch(sheet_size)
-      if not controls.is_paused or touch is not none { world.step(edit suds, touch) }
-      unspent -= step_ms
-    }
-
-    if now >= next_census {
-      (@latest_census, next_census) = (world.take_census(suds), now + census_ms)
-    }
-
-    graphics.resize_to_display(canvas, most_pixels)
-    painter.paint(canvas, world.look_at(suds), controls.tint)
   }
+}
+
+// `picture` is none whenever it has to be made again.
+type Show {
+  world: World,
+  sheet_size: Vec2,
+  picture: Picture? = none,
+  unspent_ms: F64 = step_ms / 4.0,
+  next_census: F64 = 0.0,
+}
+
+fn Show.new(aspect: F32) -> Show {
+  started = world.start(controls.seed, aspect)
+  Show { sheet_size: world.look_at(started).size(), world: started }
+}
+
+// Steps are all the same length. A slow device takes two at most, and so sees a slower foam. While
+// it's paused, time only passes under a touch.
+fn Show.advance(edit self, elapsed_ms: F64) {
+  @unspent_ms = min(@unspent_ms + elapsed_ms, 2.25 * step_ms)
+  while @unspent_ms >= step_ms {
+    @unspent_ms -= step_ms
+    touch = next_touch(@sheet_size)
+    if controls.is_paused and touch is none { continue }
+    world.step(edit @world, touch)
+    @picture = none
+  }
+}
+
+fn Show.report(edit self, now: F64) {
+  if now < @next_census { return }
+  publish(world.take_census(@world))
+  @next_census = now + census_ms
+}
+
+fn publish(counted: Census) { @latest_census = counted }
+
+fn Show.draw(edit self, canvas: HTMLCanvasElement) {
+  picture = @picture.take() else Picture.of(world.look_at(@world))
+  graphics.resize_to_display(canvas, most_pixels)
+  picture.paint(canvas, controls.tint)
+  @picture = picture
 }
 
 pub view Stage() {
