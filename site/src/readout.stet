@@ -1,5 +1,7 @@
 // The figures above the frame, and the key to the tint.
+import shading { direction }
 import ./census { Census, Class }
+import ./draw/colors
 import ./looks { Tint, fewest_sides, most_sides }
 
 pub view Figures(census: Census) {
@@ -26,10 +28,11 @@ view SidesChart(classes: [Class]) {
 
   <ol aria-label="Bubbles by their number of sides">
     for class in classes {
+      hue = looks.hue_of_sides(F32(class.sides))
       <li aria-label="{class.bubbles} with {label(class.sides)} sides">
         <div
           style.height="{2 + class.bubbles * 20 / tallest}px"
-          style.background-color="oklch(0.76 0.17 {looks.hue_of_sides(F32(class.sides))}rad)"
+          style.background-color="oklch({colors.lightness(direction(hue))} 0.17 {hue}rad)"
         ></div>
         {label(class.sides)}
       </li>

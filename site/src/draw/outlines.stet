@@ -11,6 +11,9 @@ import ../snapshot { Snapshot, unpack }
 const blur_radius: F32 = 1.7
 const blur_reach = 5
 
+// The top rows are drawn as open air, so that the walls along the top of the frame can be seen.
+const headroom = 2
+
 // Up to four bubbles and how much of each is here. `wetness` is a total over `walls`.
 pub data Blur {
   ids: Vec4 = vec4(-1, -1, -1, -1),
@@ -32,8 +35,8 @@ pub fn blur(seen: Snapshot) -> Grid<Blur> {
   var down = Grid.filled(seen.width, seen.height, Blur {})
   down.update((x, y, edit sum) => {
     for offset in -blur_reach..=blur_reach {
-      if y +% offset < 0 {
-        sum.add(0, bell(F32(offset)))  // Above the frame is the open air.
+      if y +% offset < headroom {
+        sum.add(0, bell(F32(offset)))
       } else {
         sum.add_blur(across.at(x, y +% offset), bell(F32(offset)))
       }

@@ -24,7 +24,7 @@ pub fn glow(place: Vec2, bubble: Look) -> Rgba {
   colors.of_dye(bubble.dye).with_alpha(nearness * nearness * 0.45)
 }
 
-pub fn backdrop(light: Rgb) -> Rgb { night * 1.7 + light * 0.06 }
+pub fn backdrop(light: Rgb) -> Rgb { night * 1.7 + light * 0.03 }
 
 // ## The trough
 

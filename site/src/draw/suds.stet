@@ -1,6 +1,6 @@
 // How the foam looks: glassy bubbles, and seams of liquid that are as wide as they're wet.
 import shading {
-  Rgb, Rgba, Vec2, black, exp, mix, noise, rgb, saturate, smoothstep, sqrt, vec2, white,
+  Rgb, Rgba, Vec2, black, exp, mix, noise, rgb, saturate, smoothstep, sqrt, tanh, vec2, white,
 }
 import ../looks { Look }
 import ../snapshot { Bead }
@@ -10,6 +10,7 @@ import ./outlines { Outline }
 
 const toward_light = vec2(-0.55, -0.835)
 const liquid = rgb(0.72, 0.9, 1)
+const deep_liquid = rgb(0.005, 0.03, 0.06)
 
 pub const bead_reach: F32 = 6
 
@@ -40,38 +41,47 @@ fn glass(point: Point, outline: Outline, bubble: Look) -> Rgb {
   from_center = (point.place - bubble.center) / max(bubble.radius, 1)
   rim = smoothstep(4.4, -0.6, outline.to_outline).powi(2)
   tilt = from_center * 0.75 - outline.inward * (rim * 0.6)
-  steepness = saturate(tilt.length_squared() * 0.75)
+  steepness = tanh(tilt.length_squared() * 0.85)
 
   // Light comes through the dome, and gathers on the side that's away from the window.
   gathered = smoothstep(-0.2, 1.2, -tilt.dot(toward_light))
   tint = colors.of_dye(bubble.dye)
-  body = tint * (0.09 + 0.42 * steepness + 0.42 * gathered * gathered + 0.25 * rim)
-  body
-    + sheen(point, tilt, bubble) * (tint + 0.25) * (0.015 + 0.4 * steepness * steepness)
-    + white * glints(tilt)
+  body = colors.deepened(tint) * (0.07 + 0.1 * smoothstep(12, 3, bubble.radius) + 0.28 * steepness)
+    + (tint + 0.06) * (0.26 * steepness * steepness + 0.4 * gathered.powi(3) + 0.2 * rim)
+
+  // The colors of a thin film show best on large bubbles, where there's room for their bands.
+  bands = sheen(point, tilt.mix(from_center * 0.75, 0.7), bubble)
+  strength = (0.3 + 0.55 * steepness) * smoothstep(2, 14, bubble.radius)
+  body * white.mix(bands * 2, strength * 0.4)
+    + bands * (strength * (0.012 + 0.2 * steepness))
+    + white * glints(tilt, max(bubble.radius, 1) / point.size)
 }
 
 // Bands of color, which swirl slowly over the dome.
 fn sheen(point: Point, tilt: Vec2, bubble: Look) -> Rgb {
-  on_dome = tilt * (0.5 * sqrt(bubble.radius)) + bubble.center * 0.04
+  on_dome = tilt * (0.42 * sqrt(bubble.radius)) + bubble.center * 0.04
   eddy = noise(on_dome + vec2(point.time * 0.11, 0))
-  swirl = noise(on_dome * 1.3 + vec2(eddy * 2.5, eddy - point.time * 0.13))
-  colors.of_film(1.7 + tilt.y * 0.7 + swirl * 1.1)
+  swirl = noise(on_dome * 1.2 + vec2(eddy * 2.5, eddy - point.time * 0.13))
+  colors.of_film(2 + tilt.y * 0.8 + swirl * 1.3)
 }
 
-// The window is reflected in the front of the dome, and more faintly in the back.
-fn glints(tilt: Vec2) -> F32 {
+// A window with four panes is reflected in the front of the dome, and faintly in the back. On a
+// bubble that's too small to show them, the panes swell and run together.
+fn glints(tilt: Vec2, radius_in_pixels: F32) -> F32 {
   (height, facing) = (tilt.length(), tilt.normalize_or_zero().dot(toward_light))
-  front = smoothstep(1, 0.45, ((height - 0.5) / 0.075).powi(2) + (1 - facing) * 9)
+  in_window = vec2(height - 0.48, tilt.cross(toward_light) * 0.48 / max(height, 0.1))
+  beyond_pane = (in_window.abs() - vec2(0.042, 0.075)).abs() - vec2(0.018, 0.05)
+  swell = 0.018 + 0.03 * smoothstep(60, 20, radius_in_pixels)
+  front = coverage(beyond_pane.max(Vec2.zero()).length() - swell, 1 / radius_in_pixels + 0.006)
   back = smoothstep(1, 0, ((height - 0.68) / 0.06).powi(2) + (1 + facing) * 6)
-  front * 0.6 + back * 0.14
+  front * smoothstep(0, 0.5, facing) * (0.55 + 3 * in_window.x) + back * 0.1
 }
 
 // A seam is bright along its edges. As it dries it turns to the colors of a thin film, and dims.
 fn seam(point: Point, outline: Outline, depth: F32, light: Rgb) -> Rgb {
   edge = exp(-max(depth, 0) * 5)
   shine = 0.6 + 0.5 * outline.inward.dot(toward_light).powi(2)
-  wet = light * 0.1 + liquid * (0.02 + edge * shine)
+  wet = light * 0.07 + deep_liquid + liquid * (edge * shine)
   shimmer = noise(point.place * 0.2 + vec2(0, -point.time * 0.6))
   dry = colors.of_film(0.5 + outline.wetness * 5 + shimmer * 0.7) * 0.9 + 0.15
   dry.mix(wet, smoothstep(0.05, 0.22, outline.wetness))

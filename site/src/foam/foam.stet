@@ -12,7 +12,6 @@ import ./tension
 // The air that one cell of wall passes in a step, for each unit of pressure across it.
 const permeability: F32 = 45
 
-const burst_chance = 1.0 / 400.0
 const seed_radius: F32 = 2
 
 // Bubbles are seldom cut in two, so most steps don't take the time to look for the pieces.
@@ -129,10 +128,16 @@ fn Foam.side(self, bubble: BubbleId) -> Side { Side { bubble, area: @sheet.area(
 
 fn Foam.failing_wall(self, edit rng: Rng) -> Pair? {
   for pair, film in @films.walls {
-    if film.thickness < too_thin and rng.chance(burst_chance) { return pair }
+    if film.thickness < too_thin and rng.chance(burst_chance(pair, film)) { return pair }
   }
 
   none
+}
+
+// The chance that a wall that's too thin bursts in one step. A short outer wall lasts a while,
+// which lets the bubbles at the top merge into great ones, but a great one's long skin soon goes.
+fn burst_chance(wall: Pair, film: Film) -> F64 {
+  if wall.low == open_air { F64(film.length) / 80_000.0 } else { 1.0 / 700.0 }
 }
 
 fn Foam.burst(edit self, wall: Pair) {

@@ -48,14 +48,14 @@ test "a dry wall between bubbles bursts, and they pool their air and dye" {
 }
 
 test "a dry wall at the top lets its bubble out" {
-  var foam = foam_like(["11", "11"])
-  hold(edit foam, 2500, wall: Pair { low: open_air, high: 1 }, thickness: 49_000)
-  expect foam.air.escaped == 400 * cell_area and foam.fullness() == 0
+  var foam = foam_like(["11111111"])
+  hold(edit foam, 5000, wall: Pair { low: open_air, high: 1 }, thickness: 49_000)
+  expect foam.air.escaped == 800 * cell_area and foam.fullness() == 0
 }
 
 test "a wall that's just thick enough never bursts" {
-  var foam = foam_like(["11", "11"])
-  hold(edit foam, 2500, wall: Pair { low: open_air, high: 1 }, thickness: 51_000)
+  var foam = foam_like(["11111111"])
+  hold(edit foam, 5000, wall: Pair { low: open_air, high: 1 }, thickness: 51_000)
   expect foam.air.escaped == 0 and foam.fullness() == 1
 }
 
