@@ -210,6 +210,23 @@ test "a popped bubble leaves a ring of mist" with test_tabs {
   expect scene.is_dark(place) and highest.all(speck => paleness(scene.color(speck.place)) > 70)
 }
 
+test "wetting sprays water, and turns the seams nearby blue" with test_tabs {
+  set_time_limit(8m)
+  scene = open_paused()
+  bubble = scene.highest_bubble()
+  middle = List.filled_by(9, k => bubble.center + vec2(F32(k % 3 - 1), F32(k / 3 - 1)))
+  seam = List.filled_by(10, k => bubble.center - vec2(0, bubble.radius - 1 + F32(k) * 0.35))
+  pale_before = middle.sum(place => paleness(scene.color(place)))
+  blue_before = seam.count(place => scene.color(place).b > 180)
+
+  scene.tab.click("Wet")
+  expect scene.tab.is_visible("Hold to soak the walls, so that they won't burst.")
+  scene.press(bubble.center)
+  run_for(scene.tab, 34ms)
+  expect middle.sum(place => paleness(scene.color(place))) > pale_before + 100
+  expect seam.count(place => scene.color(place).b > 180) > blue_before
+}
+
 test "the foam holds still until it's played, and a new foam is different" with test_tabs {
   set_time_limit(8m)
   scene = open_paused()

@@ -41,6 +41,10 @@ export fn start(seed: u32, aspect: F32) -> World {
 
 export fn step(edit world: World, touch: Touch?) {
   if touch is some(held) { world.hand.press(held, edit world.foam, edit world.rng) }
+  if touch is some(Touch { tool: :wet, place, .. }) and world.foam.sheet.contains(place) {
+    spray.sprinkle(edit world.specks, place, edit world.rng)
+  }
+
   world.blower.step(edit world.foam, edit world.rng)
   world.foam.step(edit world.rng)
   drops.step(edit world.drops, edit world.foam, edit world.rng)

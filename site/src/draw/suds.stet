@@ -77,11 +77,14 @@ fn glints(tilt: Vec2, radius_in_pixels: F32) -> F32 {
   front * smoothstep(0, 0.5, facing) * (0.55 + 3 * in_window.x) + back * 0.1
 }
 
-// A seam is bright along its edges. As it dries it turns to the colors of a thin film, and dims.
+// A seam is bright along its edges, and blue in the middle when it's soaked. As it dries, it turns
+// to the colors of a thin film.
 fn seam(point: Point, outline: Outline, depth: F32, light: Rgb) -> Rgb {
   edge = exp(-max(depth, 0) * 5)
   shine = 0.6 + 0.5 * outline.inward.dot(toward_light).powi(2)
-  wet = light * 0.07 + deep_liquid + liquid * (edge * shine)
+  wet = light * 0.07
+    + deep_liquid * (1 + 9 * smoothstep(0.8, 1, outline.wetness))
+    + liquid * (edge * shine)
   shimmer = noise(point.place * 0.2 + vec2(0, -point.time * 0.6))
   dry = colors.of_film(0.5 + outline.wetness * 5 + shimmer * 0.7) * 0.9 + 0.15
   dry.mix(wet, smoothstep(0.05, 0.22, outline.wetness))
