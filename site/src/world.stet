@@ -40,6 +40,9 @@ export fn start(seed: u32, aspect: F32) -> World {
 }
 
 export fn step(edit world: World, touch: Touch?) {
+  // Only the pointer can pop a bubble whose walls are sound.
+  claim never uses Foam.pop except [Hand.press, Foam.step]
+
   if touch is some(held) { world.hand.press(held, edit world.foam, edit world.rng) }
   if touch is some(Touch { tool: :wet, place, .. }) and world.foam.sheet.contains(place) {
     spray.sprinkle(edit world.specks, place, edit world.rng)

@@ -68,6 +68,9 @@ pub fn Foam.step(edit self, edit rng: Rng) {
   claim never uses Air.merge except [Foam.burst]
   claim never uses Air.release except [Foam.burst]
 
+  // Air has no other way through a wall.
+  claim never uses Air.leak except [Foam.leak]
+
   // Left alone, the foam never gains air.
   claim @air.blown == old @air.blown and @air.escaped >= old @air.escaped
 
@@ -119,6 +122,11 @@ fn Foam.split_off(edit self, piece: Piece) {
 }
 
 fn Foam.leak(edit self, from: BubbleId, to: BubbleId, most: Size) {
+  // Going by the cells that they really cover, the bubble that loses air had the higher pressure.
+  claim if @air.amounts[from] != old @air.amounts[from] {
+    @air.amounts[from] < old @air.amounts[from] and is_tighter(old self, from, to)
+  }
+
   before = @air.amounts[to]
   @air.leak(@side(from), @side(to), most)
   @stain(to, @dyes[from], @air.amounts[to] - before)
@@ -183,6 +191,11 @@ fn Foam.stain(edit self, bubble: BubbleId, dye: Dye, amount: Int) {
 fn Foam.resurvey(edit self) {
   @survey = Survey.of(@sheet)
   @films.follow(@survey)
+}
+
+spec fn is_tighter(foam: Foam, a: BubbleId, b: BubbleId) -> Bool {
+  foam.air.amounts[a] * foam.sheet.cells.sum(cell => cell.share_of(b))
+    > foam.air.amounts[b] * foam.sheet.cells.sum(cell => cell.share_of(a))
 }
 
 spec fn keeps_total(before: Air, after: Air) -> Bool {
