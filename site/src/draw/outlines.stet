@@ -6,6 +6,7 @@
 import gpu
 import graphics { Grid }
 import shading { Vec2, Vec4, exp, floor, ln, vec2, vec4 }
+import ../foam/ids { open_air }
 import ../snapshot { Snapshot, unpack }
 
 const blur_radius: F32 = 1.7
@@ -36,7 +37,7 @@ pub fn blur(seen: Snapshot) -> Grid<Blur> {
   down.update((x, y, edit sum) => {
     for offset in -blur_reach..=blur_reach {
       if y +% offset < headroom {
-        sum.add(0, bell(F32(offset)))
+        sum.add(F32(open_air), bell(F32(offset)))
       } else {
         sum.add_blur(across.at(x, y +% offset), bell(F32(offset)))
       }
@@ -141,10 +142,9 @@ fn spline(cell: Int, t: F32) -> (F32, F32) {
 
 // Has a 1 in the place of the greatest weight.
 fn heaviest(weights: Vec4) -> Vec4 {
-  most = weights.max_abs_component()
-  if weights.x == most { return vec4(1, 0, 0, 0) }
-  if weights.y == most { return vec4(0, 1, 0, 0) }
-  if weights.z == most { vec4(0, 0, 1, 0) } else { vec4(0, 0, 0, 1) }
+  if weights.x >= max(weights.y, max(weights.z, weights.w)) { return vec4(1, 0, 0, 0) }
+  if weights.y >= max(weights.z, weights.w) { return vec4(0, 1, 0, 0) }
+  if weights.z >= weights.w { vec4(0, 0, 1, 0) } else { vec4(0, 0, 0, 1) }
 }
 
 // Undoes the blur of a straight edge, by an approximation of the normal curve's inverse.
