@@ -174,6 +174,10 @@ test "the frame, the trough and the straws are drawn" with test_tabs {
 
   water = scene.color(vec2(5, size.y + 8))
   expect hue_name(water) == "blue" and water.b < 120
+
+  // The foam is blue on the left and red on the right, and so is its reflection.
+  expect scene.color(vec2(size.x * 0.9, size.y + 2)).r
+    > scene.color(vec2(size.x * 0.15, size.y + 2)).r + 10
   for straw in scene.first.straws {
     stripes = List.filled_by(6, k => paleness(scene.color(straw.tip + vec2(0, 1 + F32(k) * 0.7))))
     expect stripes.count(pale => pale > 210) >= 2 and stripes.any(pale => pale < 180)
@@ -249,6 +253,12 @@ test "the foam is as it was when a lost GPU comes back" with test_tabs {
   run_for(scene.tab, 2100ms)
   expect scene.is_dark(scene.highest_bubble().center)
   expect hue_name(scene.color(scene.bubble_dyed(red).center)) == "red"
+}
+
+test "the page starts playing unless motion is reduced" with test_tabs {
+  tab = open_tab("/")
+  tab.click("Pause")
+  expect tab.is_visible("Play")
 }
 
 test "a browser with no GPU is told what it needs" with test_tabs {
