@@ -5,7 +5,7 @@ import ./air { Air, Side }
 import ./films { Film, Films, too_thin }
 import ./ids { BubbleId, Id, bubble_ids, id_count, open_air }
 import ./pieces { Piece }
-import ./sheet { Cell, Sheet, Span, cell_area }
+import ./sheet { Cell, Sheet, Span, cell_area, is_handed_over, keeps_cells }
 import ./survey { Pair, Survey }
 import ./tension
 
@@ -149,7 +149,16 @@ fn burst_chance(wall: Pair, film: Film) -> F64 {
 }
 
 fn Foam.burst(edit self, wall: Pair) {
+  // Every bubble that isn't on this wall keeps its air, and its part of each cell.
+  claim every id: Id { wall.has(id) or is_untouched(old self, self, id) }
+
+  // One side takes the other's place. Air only escapes if that side is the open air.
+  claim is_handed_over(old @sheet, @sheet, wall.high, wall.low)
+    or (wall.low != open_air and is_handed_over(old @sheet, @sheet, wall.low, wall.high))
   claim if wall.low != open_air { keeps_total(old @air, @air) }
+  claim if wall.low == open_air {
+    @air.escaped == old @air.escaped + old @air.amounts[wall.high]
+  }
 
   if wall.low == open_air {
     @pop(wall.high)
@@ -161,6 +170,10 @@ fn Foam.burst(edit self, wall: Pair) {
 }
 
 fn Foam.merge(edit self, from: BubbleId, into: BubbleId) {
+  // The air goes the same way as the cells.
+  claim @air.amounts[into] == old @air.amounts[into] + old @air.amounts[from]
+  claim is_handed_over(old @sheet, @sheet, from, into)
+
   @shred_walls(from, facing: into)
   amount = @air.amounts[from]
   @air.merge(from, into)
@@ -196,6 +209,10 @@ fn Foam.resurvey(edit self) {
 spec fn is_tighter(foam: Foam, a: BubbleId, b: BubbleId) -> Bool {
   foam.air.amounts[a] * foam.sheet.cells.sum(cell => cell.share_of(b))
     > foam.air.amounts[b] * foam.sheet.cells.sum(cell => cell.share_of(a))
+}
+
+spec fn is_untouched(before: Foam, after: Foam, id: Id) -> Bool {
+  after.air.amounts[id] == before.air.amounts[id] and keeps_cells(before.sheet, after.sheet, id)
 }
 
 spec fn keeps_total(before: Air, after: Air) -> Bool {
@@ -235,6 +252,8 @@ pub fn Foam.inflate(edit self, bubble: BubbleId, amount: Size) -> Bool {
 
 pub fn Foam.pop(edit self, bubble: BubbleId) {
   claim @air.amounts.sum() == old @air.amounts.sum() - old @air.amounts[bubble]
+  claim is_handed_over(old @sheet, @sheet, bubble, open_air)
+  claim every other: BubbleId { other == bubble or is_untouched(old self, self, other) }
 
   @shred_walls(bubble)
   @air.release(bubble)

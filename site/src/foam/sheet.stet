@@ -93,6 +93,10 @@ pub fn Sheet.set(edit self, spot: Spot, cell: Cell) { @put(spot.y * @width + spo
 
 // Gives everything that one has to the other.
 pub fn Sheet.hand_over(edit self, from: Id, to: Id) {
+  require from != to
+  claim is_handed_over(old self, self, from, to)
+  claim every id: Id { id == from or id == to or keeps_cells(old self, self, id) }
+
   for index in 0..@cells.size {
     cell = @cells[index]
     if cell.owner != from and cell.rival != from { continue }
@@ -109,4 +113,18 @@ fn Sheet.put(edit self, index: Int, cell: Cell) {
   @areas[cell.owner] += cell_area - Int(cell.rival_share)
   @areas[cell.rival] += Int(cell.rival_share)
   @cells[index] = cell
+}
+
+// It has the same part of each cell as it had.
+pub spec fn keeps_cells(before: Sheet, after: Sheet, id: Id) -> Bool {
+  after.cells.size == before.cells.size
+    and every index, cell in before.cells { after.cells[index].share_of(id) == cell.share_of(id) }
+}
+
+// In each cell, `to` has all that the two had.
+pub spec fn is_handed_over(before: Sheet, after: Sheet, from: Id, to: Id) -> Bool {
+  after.cells.size == before.cells.size and every index, cell in before.cells {
+    after.cells[index].share_of(from) == 0
+      and after.cells[index].share_of(to) == cell.share_of(to) + cell.share_of(from)
+  }
 }
