@@ -5,7 +5,9 @@ import ./air { Air, Side }
 import ./films { Film, Films, too_thin }
 import ./ids { BubbleId, Id, bubble_ids, id_count, open_air }
 import ./pieces { Piece }
-import ./sheet { Cell, Sheet, Span, cell_area, is_handed_over, keeps_cells }
+import ./sheet {
+  Cell, Sheet, Span, Spot, cell_area, is_handed_over, is_inner, is_on, keeps_cells, owns,
+}
 import ./survey { Pair, Survey }
 import ./tension
 
@@ -68,6 +70,12 @@ pub fn Foam.step(edit self, edit rng: Rng) {
   claim never uses Air.merge except [Foam.burst]
   claim never uses Air.release except [Foam.burst]
 
+  // Cells have no other way to change hands, and each of these says which it may change.
+  claim never uses Sheet.put except [tension.relax, Foam.split_off, Foam.burst]
+
+  // Until a wall bursts, no air gets out, and the open air doesn't get into a bubble.
+  claim Foam.burst called or (keeps_total(old @air, @air) and stays_closed(old @sheet, @sheet))
+
   // Air has no other way through a wall.
   claim never uses Air.leak except [Foam.leak]
 
@@ -81,6 +89,7 @@ pub fn Foam.step(edit self, edit rng: Rng) {
 fn Foam.age(edit self, edit rng: Rng) {
   // However bubbles move, trade, vanish and split, they hold the same air between them.
   claim keeps_total(old @air, @air)
+  claim stays_closed(old @sheet, @sheet)
 
   tension.relax(edit @sheet, @air, edit rng)
   for pair, film in copy @films.walls { @trade(pair, film, edit rng) }
@@ -113,8 +122,32 @@ fn Foam.settle_if_vanished(edit self, bubble: BubbleId) {
 
 // The piece becomes a bubble of its own, and takes air until the two pressures are level.
 fn Foam.split_off(edit self, piece: Piece) {
+  proved require every spot in piece.spots { owns(@sheet, piece.bubble, spot) }
+
+  // Only the piece's own bubble loses anything, and only to a bubble that wasn't there before.
+  claim every id: Id {
+    id == piece.bubble
+      or is_untouched(old self, self, id)
+      or (id != open_air and old @air.amounts[id] == 0 and old @sheet.area(id) == 0)
+  }
+
+  claim every spot: Spot {
+    if is_on(@sheet, spot) and not piece.spots.has(spot) {
+      @sheet.at(spot.x, spot.y) == old @sheet.at(spot.x, spot.y)
+    }
+  }
+
   bubble = @unused_id() else return
   for spot in piece.spots {
+    invariant @sheet.width == old @sheet.width and @sheet.height == old @sheet.height
+    invariant every id: Id {
+      id == piece.bubble or id == bubble or keeps_cells(old @sheet, @sheet, id)
+    }
+
+    invariant every held in piece.spots {
+      owns(@sheet, piece.bubble, held) or owns(@sheet, bubble, held)
+    }
+
     @sheet.set(spot, Cell { ..@sheet.at(spot.x, spot.y), owner: bubble })
   }
 
@@ -213,6 +246,15 @@ spec fn is_tighter(foam: Foam, a: BubbleId, b: BubbleId) -> Bool {
 
 spec fn is_untouched(before: Foam, after: Foam, id: Id) -> Bool {
   after.air.amounts[id] == before.air.amounts[id] and keeps_cells(before.sheet, after.sheet, id)
+}
+
+// Each cell that was within a bubble's walls is still in a bubble.
+spec fn stays_closed(before: Sheet, after: Sheet) -> Bool {
+  every spot: Spot {
+    if is_inner(before, spot) and not owns(before, open_air, spot) {
+      after.at(spot.x, spot.y).share_of(open_air) == 0
+    }
+  }
 }
 
 spec fn keeps_total(before: Air, after: Air) -> Bool {

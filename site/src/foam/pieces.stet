@@ -1,6 +1,6 @@
 // Finds bubbles that have been squeezed in two.
 import ./ids { BubbleId, id_count }
-import ./sheet { Sheet, Spot }
+import ./sheet { Sheet, Spot, is_on, owns }
 
 // Tension swallows a smaller scrap than this within a few steps.
 const least_cells = 6
@@ -9,6 +9,10 @@ pub data Piece { bubble: BubbleId, spots: List<Spot> }
 
 // A part of a bubble that's no longer joined to the rest of it.
 pub fn find_stray(sheet: Sheet) -> Piece? {
+  claim if result is some(piece) {
+    every spot in piece.spots { owns(sheet, piece.bubble, spot) }
+  }
+
   var is_reached = List.filled(sheet.cells.size, false), has_piece = List.filled(id_count, false)
   for index, cell in sheet.cells {
     if is_reached[index] { continue }
@@ -25,6 +29,9 @@ pub fn find_stray(sheet: Sheet) -> Piece? {
 
 // All the cells that are joined to this one, and have the same owner.
 fn flood(sheet: Sheet, start: Spot, edit is_reached: [Bool]) -> List<Spot> {
+  proved require is_on(sheet, start)
+  claim every spot in result { owns(sheet, sheet.at(start.x, start.y).owner, spot) }
+
   owner = sheet.at(start.x, start.y).owner
   var spots: List<Spot> = [start], done = 0
   while done < spots.size {

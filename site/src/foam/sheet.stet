@@ -89,7 +89,17 @@ pub fn Sheet.spots_within(self, center: Vec2, radius: F32) -> List<Spot> {
   spots
 }
 
-pub fn Sheet.set(edit self, spot: Spot, cell: Cell) { @put(spot.y * @width + spot.x, cell) }
+pub fn Sheet.set(edit self, spot: Spot, cell: Cell) {
+  proved require is_on(self, spot)
+  claim @width == old @width and @height == old @height
+  claim every other: Spot {
+    if is_on(self, other) {
+      @at(other.x, other.y) == if other == spot { cell } else { old @at(other.x, other.y) }
+    }
+  }
+
+  @put(spot.y * @width + spot.x, cell)
+}
 
 // Gives everything that one has to the other.
 pub fn Sheet.hand_over(edit self, from: Id, to: Id) {
@@ -127,4 +137,24 @@ pub spec fn is_handed_over(before: Sheet, after: Sheet, from: Id, to: Id) -> Boo
     after.cells[index].share_of(from) == 0
       and after.cells[index].share_of(to) == cell.share_of(to) + cell.share_of(from)
   }
+}
+
+pub spec fn is_on(sheet: Sheet, spot: Spot) -> Bool {
+  0 <= spot.x < sheet.width and 0 <= spot.y < sheet.height
+}
+
+pub spec fn owns(sheet: Sheet, id: Id, spot: Spot) -> Bool {
+  is_on(sheet, spot) and sheet.at(spot.x, spot.y).owner == id
+}
+
+// No wall runs through this cell, or along its edge.
+pub spec fn is_inner(sheet: Sheet, spot: Spot) -> Bool {
+  Spot { x, y } = spot
+  cell = sheet.at(x, y)
+  is_on(sheet, spot)
+    and cell.rival_share == 0
+    and sheet.at(x - 1, y).owner == cell.owner
+    and sheet.at(x + 1, y).owner == cell.owner
+    and sheet.at(x, y - 1).owner == cell.owner
+    and sheet.at(x, y + 1).owner == cell.owner
 }

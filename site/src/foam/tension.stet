@@ -6,7 +6,7 @@
 import random { Rng }
 import ./air { Air }
 import ./ids { Id, open_air }
-import ./sheet { Cell, Sheet, Spot, cell_area }
+import ./sheet { Cell, Sheet, Spot, cell_area, is_inner, is_on }
 
 // How much the cells in a row or a column count, with the contested one in the middle.
 const nearness: [i32; 7] = [2, 5, 8, 9, 8, 5, 2]
@@ -24,10 +24,39 @@ const buoyancy: F32 = 0.007
 data Bid { bidder: Id, strength: F32 }
 
 pub fn relax(edit sheet: Sheet, air: Air, edit rng: Rng) {
+  // A wall moves by a cell at most, so the inside of each bubble is left as it was.
+  claim keeps_insides(old sheet, sheet)
+
+  // A cell only goes to those that are touching it.
+  claim before Sheet.set(now, spot, cell) {
+    touches(now, cell.owner, spot) and touches(now, cell.rival, spot)
+  }
+
   // Pressures change with each cell that's settled, so a fixed order would make bubbles drift.
   var spots = contested_spots(sheet)
   rng.shuffle(edit spots)
-  for spot in spots { sheet.set(spot, auction(sheet, air, spot)) }
+  prove every spot in spots { is_on(sheet, spot) and not is_inner(sheet, spot) }
+  for spot in spots {
+    invariant keeps_insides(old sheet, sheet)
+
+    sheet.set(spot, auction(sheet, air, spot))
+  }
+}
+
+spec fn keeps_insides(before: Sheet, after: Sheet) -> Bool {
+  after.width == before.width and after.height == before.height and every spot: Spot {
+    if is_inner(before, spot) { after.at(spot.x, spot.y) == before.at(spot.x, spot.y) }
+  }
+}
+
+// It owns the cell, or one of the four beside it.
+spec fn touches(sheet: Sheet, id: Id, spot: Spot) -> Bool {
+  Spot { x, y } = spot
+  sheet.at(x, y).owner == id
+    or sheet.at(x - 1, y).owner == id
+    or sheet.at(x + 1, y).owner == id
+    or sheet.at(x, y - 1).owner == id
+    or sheet.at(x, y + 1).owner == id
 }
 
 pub fn pressure(sheet: Sheet, air: Air, id: Id) -> F32 {
@@ -35,6 +64,8 @@ pub fn pressure(sheet: Sheet, air: Air, id: Id) -> F32 {
 }
 
 fn contested_spots(sheet: Sheet) -> List<Spot> {
+  claim every spot in result { is_on(sheet, spot) and not is_inner(sheet, spot) }
+
   var spots = List<Spot>()
   for y in 0..sheet.height {
     for x in 0..sheet.width {
