@@ -78,7 +78,7 @@ spec fn excess(air: Air, a: Side, b: Side) -> Int {
 }
 
 // The total is the same, nothing was blown or escaped, and no third bubble was touched.
-spec fn only_trades(before: Air, after: Air, a: BubbleId, b: BubbleId) -> Bool {
+pub spec fn only_trades(before: Air, after: Air, a: BubbleId, b: BubbleId) -> Bool {
   after.amounts.sum() == before.amounts.sum()
     and after.blown == before.blown
     and after.escaped == before.escaped

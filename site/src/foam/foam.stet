@@ -1,7 +1,7 @@
 // The foam as a whole: what it does by itself, and what can be done to it.
 import random { Rng }
 import shading { Vec2, vec2 }
-import ./air { Air, Side }
+import ./air { Air, Side, only_trades }
 import ./films { Film, Films, too_thin }
 import ./ids { BubbleId, Id, bubble_ids, id_count, open_air }
 import ./pieces { Piece }
@@ -76,8 +76,11 @@ pub fn Foam.step(edit self, edit rng: Rng) {
   // Until a wall bursts, no air gets out, and the open air doesn't get into a bubble.
   claim Foam.burst called or (keeps_total(old @air, @air) and stays_closed(old @sheet, @sheet))
 
-  // Air has no other way through a wall.
+  // Air is only traded through the walls that the step began with. Its other two ways to move are
+  // out of a bubble that has vanished, and into a piece that has split off.
+  claim before Foam.trade(_, wall, _, _) { (old @films).walls.has(wall) }
   claim never uses Air.leak except [Foam.leak]
+  claim never uses Foam.leak except [Foam.trade, Foam.settle_if_vanished, Foam.split_off]
 
   // Left alone, the foam never gains air.
   claim @air.blown == old @air.blown and @air.escaped >= old @air.escaped
@@ -103,6 +106,13 @@ fn Foam.age(edit self, edit rng: Rng) {
 }
 
 fn Foam.trade(edit self, wall: Pair, film: Film, edit rng: Rng) {
+  // What one bubble loses goes to the one across the wall. A wall with the open air doesn't leak.
+  claim if wall.low == open_air {
+    identical(@air, old @air)
+  } else {
+    only_trades(old @air, @air, wall.low, wall.high)
+  }
+
   if wall.low == open_air { return }
   gap = @pressure(wall.low) - @pressure(wall.high)
 
@@ -113,10 +123,31 @@ fn Foam.trade(edit self, wall: Pair, film: Film, edit rng: Rng) {
 
 // A bubble can lose its last cell before its last air, which then goes to the nearest one.
 fn Foam.settle_if_vanished(edit self, bubble: BubbleId) {
+  // No bubble that still covers anything loses air this way, and no other gains any.
+  claim every id: BubbleId {
+    if covered(@sheet, id) > 0 {
+      @air.amounts[id] >= old @air.amounts[id]
+    } else {
+      @air.amounts[id] <= old @air.amounts[id]
+    }
+  }
+
+  // It leaves all of its air, as long as there's a bubble to take it.
+  claim if covered(@sheet, bubble) == 0 and any id: BubbleId { covered(@sheet, id) > 0 } {
+    @air.amounts[bubble] == 0
+  }
+
   if @air.amounts[bubble] == 0 or @sheet.area(bubble) > 0 { return }
   place = @survey.bodies[bubble].middle()
   others = bubble_ids.filter(id => @sheet.area(id) > 0)
+  prove every id: BubbleId { bubble_ids[id - 1] == id }
+  prove every id: BubbleId {
+    if covered(@sheet, id) > 0 { others.has(bubble_ids[id - 1]) }
+  }
+
   heir = others.min_by(id => (@survey.bodies[id].middle() - place).length()) else return
+  prove others.has(heir)
+  prove covered(@sheet, heir) > 0
   @leak(bubble, heir, @air.amounts[bubble])
 }
 
@@ -240,9 +271,10 @@ fn Foam.resurvey(edit self) {
 }
 
 spec fn is_tighter(foam: Foam, a: BubbleId, b: BubbleId) -> Bool {
-  foam.air.amounts[a] * foam.sheet.cells.sum(cell => cell.share_of(b))
-    > foam.air.amounts[b] * foam.sheet.cells.sum(cell => cell.share_of(a))
+  foam.air.amounts[a] * covered(foam.sheet, b) > foam.air.amounts[b] * covered(foam.sheet, a)
 }
+
+spec fn covered(sheet: Sheet, id: Id) -> Int { sheet.cells.sum(cell => cell.share_of(id)) }
 
 spec fn is_untouched(before: Foam, after: Foam, id: Id) -> Bool {
   after.air.amounts[id] == before.air.amounts[id] and keeps_cells(before.sheet, after.sheet, id)
