@@ -113,6 +113,9 @@ fn Foam.trade(edit self, wall: Pair, film: Film, edit rng: Rng) {
     only_trades(old @air, @air, wall.low, wall.high)
   }
 
+  claim never_overshoots(old self, self, wall.low, wall.high)
+  claim never_overshoots(old self, self, wall.high, wall.low)
+
   if wall.low == open_air { return }
   gap = @pressure(wall.low) - @pressure(wall.high)
 
@@ -190,6 +193,9 @@ fn Foam.leak(edit self, from: BubbleId, to: BubbleId, most: Size) {
   claim if @air.amounts[from] != old @air.amounts[from] {
     @air.amounts[from] < old @air.amounts[from] and is_tighter(old self, from, to)
   }
+
+  // Nor does it end up with the lower one.
+  claim never_overshoots(old self, self, from, to)
 
   before = @air.amounts[to]
   @air.leak(@side(from), @side(to), most)
@@ -270,7 +276,13 @@ fn Foam.resurvey(edit self) {
   @films.follow(@survey)
 }
 
-spec fn is_tighter(foam: Foam, a: BubbleId, b: BubbleId) -> Bool {
+// If `from` lost air, then it was the tighter of the two, and `to` hasn't become tighter than it.
+spec fn never_overshoots(before: Foam, after: Foam, from: Id, to: Id) -> Bool {
+  after.air.amounts[from] >= before.air.amounts[from]
+    or (is_tighter(before, from, to) and not is_tighter(after, to, from))
+}
+
+spec fn is_tighter(foam: Foam, a: Id, b: Id) -> Bool {
   foam.air.amounts[a] * covered(foam.sheet, b) > foam.air.amounts[b] * covered(foam.sheet, a)
 }
 
