@@ -25,6 +25,9 @@ pub type Hand { puff: Puff? = none, last_place: Vec2? = none, hue: F32 = 0 }
 pub fn Hand.new() -> Hand { Hand {} }
 
 pub fn Hand.press(edit self, touch: Touch, edit foam: Foam, edit rng: Rng) {
+  claim before Foam.pop(_, _) { touch.tool == :pop }
+  claim touch.tool == :pop or foam.air.escaped == old foam.air.escaped
+
   is_inside = foam.sheet.contains(touch.place)
   if touch.is_new or not is_inside { (@puff, @last_place) = (none, none) }
   if not is_inside { return }

@@ -4,9 +4,11 @@ import shading { sin, sqrt, vec2 }
 import ./blower { Blower, Breath }
 import ./census { Census }
 import ./drops { Drop }
+import ./foam/air { Air }
 import ./foam/foam { Foam }
+import ./foam/sheet { Sheet }
 import ./framing
-import ./hand { Hand, Touch }
+import ./hand { Hand, Tool, Touch }
 import ./looks { Look }
 import ./snapshot { Bead, Snapshot, Straw }
 import ./spray { Speck }
@@ -27,6 +29,14 @@ pub unique type World {
   steps: Size = 0,
 }
 
+// The foam's claims are about these few functions, so nothing in the world may go around them.
+claim never uses Sheet.put except [Foam.step, Foam.pop, Foam.start_bubble]
+claim never uses Air.release except [Foam.step, Foam.pop]
+claim never uses Air.merge except [Foam.step]
+claim never uses Air.leak except [Foam.step]
+claim never uses Sheet.new except [start]
+claim never uses Air.new except [start]
+
 // `aspect` is the canvas's width over its height.
 export fn start(seed: u32, aspect: F32) -> World {
   height = sqrt(picture_area / aspect.clamp(0.5, 3.5))
@@ -40,8 +50,11 @@ export fn start(seed: u32, aspect: F32) -> World {
 }
 
 export fn step(edit world: World, touch: Touch?) {
-  // Only the pointer can pop a bubble whose walls are sound.
+  // Only the pointer can pop a bubble whose walls are sound, and only with the pin.
   claim never uses Foam.pop except [Hand.press, Foam.step]
+  claim Foam.burst called
+    or touch?.tool == Tool.pop
+    or world.foam.air.escaped == old world.foam.air.escaped
 
   if touch is some(held) { world.hand.press(held, edit world.foam, edit world.rng) }
   if touch is some(Touch { tool: :wet, place, .. }) and world.foam.sheet.contains(place) {

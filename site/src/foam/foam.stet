@@ -309,6 +309,14 @@ spec fn keeps_total(before: Air, after: Air) -> Bool {
 
 // Starts a tiny bubble, unless there are as many as there can be.
 pub fn Foam.start_bubble(edit self, place: Vec2, dye: Dye) -> BubbleId? {
+  // It takes no air from the others, and no cells but the few at its place.
+  claim every id: BubbleId { result == id or @air.amounts[id] == old @air.amounts[id] }
+  claim if result is some(id) { old @air.amounts[id] == 0 and covered(old @sheet, id) == 0 }
+  claim never uses Sheet.put except [Sheet.set]
+  claim before Sheet.set(_, spot, _) {
+    (spot.center() - (old @sheet).spot_near(place).center()).length() <= 2
+  }
+
   bubble = try @unused_id()
   for spot in @sheet.spots_within(@sheet.spot_near(place).center(), seed_radius) {
     @sheet.set(spot, Cell.whole(bubble))

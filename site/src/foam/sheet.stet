@@ -77,6 +77,10 @@ pub fn Sheet.is_border(self, x: Int, y: Int) -> Bool {
 }
 
 pub fn Sheet.spots_within(self, center: Vec2, radius: F32) -> List<Spot> {
+  claim every spot in result {
+    is_on(self, spot) and (spot.center() - center).length() <= radius
+  }
+
   (first, last) = (@spot_near(center - radius), @spot_near(center + radius))
   var spots = List<Spot>()
   for y in first.y..=last.y {
