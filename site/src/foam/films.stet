@@ -26,6 +26,8 @@ pub fn Films.new() -> Films { Films {} }
 
 // Keeps up with walls that have moved, come and gone.
 pub fn Films.follow(edit self, survey: Survey) {
+  claim every pair: Pair { @walls.has(pair) == survey.walls.has(pair) }
+
   var walls = Map<Pair, Film>()
   for pair, edges in survey.walls {
     thickness = @walls.get(pair)?.thickness else @first_thickness(pair, survey.corners)
@@ -52,6 +54,8 @@ pub fn Films.wet(edit self, pair: Pair, change: Int) {
 }
 
 pub fn Films.drain(edit self, corners: [Corner], floor: F32) {
+  claim every pair: Pair { @walls.has(pair) == (old @walls).has(pair) }
+
   for corner in corners {
     [a, b, c] = corner.walls
     @trickle(a, b)

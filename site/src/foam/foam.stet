@@ -8,7 +8,7 @@ import ./pieces { Piece }
 import ./sheet {
   Cell, Sheet, Span, Spot, cell_area, is_handed_over, is_inner, is_on, keeps_cells, owns,
 }
-import ./survey { Pair, Survey }
+import ./survey { Pair, Survey, is_wall }
 import ./tension
 
 // The air that one cell of wall passes in a step, for each unit of pressure across it.
@@ -81,6 +81,9 @@ pub fn Foam.step(edit self, edit rng: Rng) {
   claim before Foam.trade(_, wall, _, _) { (old @films).walls.has(wall) }
   claim never uses Air.leak except [Foam.leak]
   claim never uses Foam.leak except [Foam.trade, Foam.settle_if_vanished, Foam.split_off]
+
+  // It ends with a film on each wall in the sheet, and nowhere else.
+  claim every wall: Pair { @films.walls.has(wall) == is_wall(@sheet, wall) }
 
   // Left alone, the foam never gains air.
   claim @air.blown == old @air.blown and @air.escaped >= old @air.escaped

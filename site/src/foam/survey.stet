@@ -1,7 +1,7 @@
 // Reads the foam's structure off the sheet: its bubbles, their walls, and where those meet.
 import shading { Vec2, vec2 }
 import ./ids { BubbleId, Id, id_count, open_air }
-import ./sheet { Sheet, Spot }
+import ./sheet { Sheet, Spot, is_on }
 
 // The two sides of a wall. If one is the open air, it's `low`.
 pub data Pair { low: Id, high: BubbleId } where low < high
@@ -41,13 +41,50 @@ pub type Survey {
 }
 
 pub fn Survey.of(sheet: Sheet) -> Survey {
+  claim every wall: Pair { result.walls.has(wall) == is_wall(sheet, wall) }
+
   var survey = Survey { bodies: List.filled(id_count, Tally {}), sides: List.filled(id_count, 0) }
   for y in 0..sheet.height {
-    for x in 0..sheet.width { survey.visit(sheet, x, y) }
+    invariant has_walls_before(survey, sheet, 0, y)
+
+    for x in 0..sheet.width {
+      invariant has_walls_before(survey, sheet, x, y)
+
+      survey.visit(sheet, x, y)
+    }
   }
 
   survey.count_sides(sheet)
   survey
+}
+
+// Its two sides own cells that are side by side, or one is the open air and the other is at the
+// top.
+pub spec fn is_wall(sheet: Sheet, wall: Pair) -> Bool {
+  any spot: Spot { is_on(sheet, spot) and runs_along(sheet, wall, spot) }
+}
+
+spec fn runs_along(sheet: Sheet, wall: Pair, spot: Spot) -> Bool {
+  here = sheet.at(spot.x, spot.y).owner
+  left = sheet.at(spot.x - 1, spot.y).owner
+  above = if spot.y == 0 { open_air } else { sheet.at(spot.x, spot.y - 1).owner }
+  (wall.low == here and (wall.high == left or wall.high == above))
+    or (wall.high == here and (wall.low == left or wall.low == above))
+}
+
+// It has only real walls, and has all those that come before this cell.
+spec fn has_walls_before(survey: Survey, sheet: Sheet, x: Int, y: Int) -> Bool {
+  every wall: Pair {
+    if survey.walls.has(wall) {
+      is_wall(sheet, wall)
+    } else {
+      every spot: Spot {
+        if is_on(sheet, spot) and runs_along(sheet, wall, spot) {
+          spot.y > y or (spot.y == y and spot.x >= x)
+        }
+      }
+    }
+  }
 }
 
 fn Survey.count_sides(edit self, sheet: Sheet) {
@@ -65,6 +102,11 @@ fn Survey.count_sides(edit self, sheet: Sheet) {
 }
 
 fn Survey.visit(edit self, sheet: Sheet, x: Int, y: Int) {
+  proved require y >= 0
+  claim every wall: Pair {
+    @walls.has(wall) == ((old @walls).has(wall) or runs_along(sheet, wall, Spot { x, y }))
+  }
+
   center = Spot { x, y }.center()
   (here, left, above) = (owner(sheet, x, y), owner(sheet, x - 1, y), owner(sheet, x, y - 1))
   @bodies[here].add(center)
