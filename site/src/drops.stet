@@ -20,11 +20,17 @@ pub type Drop {
   pub readonly size: F32 = growth,
   goal: Foothold,
   speed: F32,
-  liquid: Int,
+  liquid: Size,
   is_running: Bool = true,
 }
 
 pub fn step(edit drops: List<Drop>, edit foam: Foam, edit rng: Rng) {
+  // A drop takes a thirtieth of a wall's liquid at most.
+  claim before Foam.wet(_, wall, change) {
+    change >= 0
+      or ((old foam).films.walls.get(wall) is some(film) and -change * 30 <= film.thickness)
+  }
+
   for wall, film in copy foam.films.walls {
     if rng.chance(drip_chance(film)) and gather(wall, film, edit foam) is some(drop) {
       drops.push(drop)

@@ -1,7 +1,7 @@
 // What the pointer does to the foam.
 import random { Rng }
 import shading { Vec2, direction }
-import ./foam/films { soaked }
+import ./foam/films { Films, soaked }
 import ./foam/foam { Foam }
 import ./foam/ids { BubbleId }
 import ./foam/sheet { cell_area }
@@ -27,6 +27,9 @@ pub fn Hand.new() -> Hand { Hand {} }
 pub fn Hand.press(edit self, touch: Touch, edit foam: Foam, edit rng: Rng) {
   claim before Foam.pop(_, _) { touch.tool == :pop }
   claim touch.tool == :pop or foam.air.escaped == old foam.air.escaped
+
+  // No tool thins a wall.
+  claim before Films.wet(_, _, change) { change > 0 }
 
   is_inside = foam.sheet.contains(touch.place)
   if touch.is_new or not is_inside { (@puff, @last_place) = (none, none) }

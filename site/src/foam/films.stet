@@ -27,6 +27,12 @@ pub fn Films.new() -> Films { Films {} }
 // Keeps up with walls that have moved, come and gone.
 pub fn Films.follow(edit self, survey: Survey) {
   claim every pair: Pair { @walls.has(pair) == survey.walls.has(pair) }
+  claim every pair, film in old @walls {
+    if @walls.has(pair) { @walls[pair].thickness == film.thickness }
+  }
+
+  // No wall starts out too thin, unless there's one that already was.
+  claim if are_sound(old self) { are_sound(self) }
 
   var walls = Map<Pair, Film>()
   for pair, edges in survey.walls {
@@ -37,14 +43,25 @@ pub fn Films.follow(edit self, survey: Survey) {
   @walls = walls
 }
 
+spec fn are_sound(films: Films) -> Bool {
+  every _, film in films.walls { film.thickness >= too_thin }
+}
+
 // A new wall is drawn out of the ones that it meets, so it's as wet as they are.
 fn Films.first_thickness(self, pair: Pair, corners: [Corner]) -> Thickness {
+  claim if are_sound(self) { result >= too_thin }
+
   var met = List<Thickness>()
   for corner in corners {
+    invariant if are_sound(self) {
+      every thickness in met { thickness >= too_thin }
+    }
+
     if not corner.walls.has(pair) { continue }
     met.extend(corner.walls.filter_map(other => @walls.get(other)?.thickness))
   }
 
+  prove if are_sound(self) { met.sum() >= too_thin * met.size }
   if met.is_empty() { fresh } else { met.sum() / met.size }
 }
 

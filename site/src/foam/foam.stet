@@ -2,7 +2,7 @@
 import random { Rng }
 import shading { Vec2, vec2 }
 import ./air { Air, Side, only_trades }
-import ./films { Film, Films, too_thin }
+import ./films { Film, Films, soaked, too_thin }
 import ./ids { BubbleId, Id, bubble_ids, id_count, open_air }
 import ./pieces { Piece }
 import ./sheet {
@@ -63,12 +63,15 @@ pub fn Foam.take_shreds(edit self) -> List<Shred> { replace(edit @shreds, []) }
 pub fn Foam.step(edit self, edit rng: Rng) {
   // A wall bursts by itself only after it has drained too thin, and nothing else breaks one.
   claim before Foam.burst(foam, wall) {
-    foam.films.walls.get(wall) is some(film) and film.thickness < too_thin
+    foam.films.walls.get(wall) is some(film) and film.thickness * 20 < soaked
   }
 
   claim never uses Sheet.hand_over except [Foam.burst]
   claim never uses Air.merge except [Foam.burst]
   claim never uses Air.release except [Foam.burst]
+
+  // Only draining changes a wall's thickness here.
+  claim never uses Film.wet except [Films.drain]
 
   // Cells have no other way to change hands, and each of these says which it may change.
   claim never uses Sheet.put except [tension.relax, Foam.split_off, Foam.burst]
