@@ -43,7 +43,7 @@ pub fn Foam.new(width: Span, height: Span) -> Foam {
   Foam { sheet, air: Air(), survey, films: Films(), dyes: List.filled(id_count, Vec2.zero()) }
 }
 
-// The bubbles that the last survey found.
+// The bubbles that the last survey found, and any that have been started since.
 pub fn Foam.bubbles(self) -> List<BubbleId> { bubble_ids.filter(id => @is_surveyed(id)) }
 
 fn Foam.is_surveyed(self, id: Id) -> Bool { @survey.bodies[id].count > 0 }
@@ -324,9 +324,9 @@ pub fn Foam.start_bubble(edit self, place: Vec2, dye: Dye) -> BubbleId? {
   }
 
   bubble = try @unused_id()
-  for spot in @sheet.spots_within(@sheet.spot_near(place).center(), seed_radius) {
-    @sheet.set(spot, Cell.whole(bubble))
-  }
+  center = @sheet.spot_near(place).center()
+  for spot in @sheet.spots_within(center, seed_radius) { @sheet.set(spot, Cell.whole(bubble)) }
+  @survey.add_bubble(bubble, center)
 
   // So small a bubble needs a high pressure to hold its own.
   @air.blow(bubble, @sheet.area(bubble) * 5 / 4)

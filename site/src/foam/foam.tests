@@ -38,6 +38,16 @@ test "a bubble that's covered up leaves its air to the nearest one" {
   expect foam.air.amounts[covered] == 0 and foam.air.amounts[1] + foam.air.amounts[cover] == total
 }
 
+test "the nearest bubble gets a vanished one's air, even if either has only just been started" {
+  var foam = foam_like(["111222"])
+  covered = foam.start_bubble(vec2(55, 5), vec2(1, 0)) else panic("There's no id.")
+  if each(false, true) { foam.resurvey() }
+  cover = foam.start_bubble(vec2(55, 5), vec2(1, 0)) else panic("There's no id.")
+  pooled = foam.air.amounts[covered] + foam.air.amounts[cover]
+  foam.settle_if_vanished(covered)
+  expect (foam.air.amounts[covered], foam.air.amounts[cover]) == (0, pooled)
+}
+
 test "a dry wall between bubbles bursts, and they pool their air and dye" {
   var foam = foam_like(["1222", "1222"])
   (foam.dyes[1], foam.dyes[2]) = (vec2(1, 0), vec2(0, 1))

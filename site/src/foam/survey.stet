@@ -58,6 +58,9 @@ pub fn Survey.of(sheet: Sheet) -> Survey {
   survey
 }
 
+// Notes where a new bubble is, until the next survey finds it.
+pub fn Survey.add_bubble(edit self, bubble: BubbleId, place: Vec2) { @bodies[bubble].add(place) }
+
 // Its two sides own cells that are side by side, or one is the open air and the other is at the
 // top.
 pub spec fn is_wall(sheet: Sheet, wall: Pair) -> Bool {
