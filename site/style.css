@@ -52,6 +52,13 @@ footer { display: flex; flex-wrap: wrap; justify-content: center; gap: 0.4rem 1r
   .figures { gap: 0; }
 }
 
+/* The hint needs two lines on a narrow phone. */
+@media (max-width: 420px) {
+  header { grid-template-rows: 4rem 2.5rem 2.5rem; padding-inline: 0.75rem; }
+  hgroup { align-self: start; }
+  hgroup p { line-height: 1.25; white-space: normal; }
+}
+
 /* A phone on its side needs all of its height for the foam. */
 @media (max-height: 480px) {
   header { grid-template: 2.5rem / 1fr auto; padding-block: 0.25rem 0; }

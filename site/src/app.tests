@@ -15,11 +15,11 @@ const green = direction(2.6)
 const blue = direction(4.4)
 
 // With reduced motion, the page starts paused.
-fn open_paused() -> Scene {
+fn open_paused(width: Int = 1060, height: Int = 500) -> Scene {
   tab = open_blank_tab()
   tab.add_gpu()
   tab.set_reduced_motion(true)
-  tab.resize(1060, 500)
+  tab.resize(width, height)
   tab.visit("/")
   redraw(tab)
   box = tab.bounding_box(css("canvas"))
@@ -98,6 +98,8 @@ fn brightness(color: TestColor) -> Int { max(color.r, max(color.g, color.b)) }
 // How near the color is to white. Dyes have little of this, and seams and glints have a lot.
 fn paleness(color: TestColor) -> Int { min(color.r, min(color.g, color.b)) }
 
+fn is_brass(color: TestColor) -> Bool { color.r > color.g > color.b and color.r > 150 }
+
 fn hue_name(color: TestColor) -> Str {
   if brightness(color) - paleness(color) < 25 { return "gray" }
   if color.r == brightness(color) { "red" } else if color.g > color.b { "green" } else { "blue" }
@@ -168,8 +170,7 @@ test "the frame, the trough and the straws are drawn" with test_tabs {
   scene = open_paused()
   size = scene.first.size()
   for place in [vec2(100, -0.7), vec2(-0.7, 30), vec2(size.x + 0.7, 30), vec2(100, size.y + 11.7)] {
-    rail = scene.color(place)
-    expect rail.r > rail.g > rail.b and rail.r > 150
+    expect is_brass(scene.color(place))
   }
 
   water = scene.color(vec2(5, size.y + 8))
@@ -253,6 +254,47 @@ test "the foam is as it was when a lost GPU comes back" with test_tabs {
   run_for(scene.tab, 2100ms)
   expect scene.is_dark(scene.highest_bubble().center)
   expect hue_name(scene.color(scene.bubble_dyed(red).center)) == "red"
+}
+
+test "a tall, narrow window has room for the whole frame, and the pin lands where it's put"
+    with test_tabs {
+  set_time_limit(8m)
+  scene = open_paused(width: 320, height: 1000)
+  size = scene.first.size()
+  expect size.y > 1.9 * size.x
+  for place in [vec2(50, -0.7), vec2(-0.7, 30), vec2(size.x + 0.7, 30), vec2(50, size.y + 11.7)] {
+    expect is_brass(scene.color(place))
+  }
+
+  place = scene.highest_bubble().center
+  expect not scene.is_dark(place)
+  scene.tab.click("Pop")
+  scene.tap(place)
+  expect scene.is_dark(place)
+}
+
+test "nothing is cut off or overlaps in a tall, narrow window, and the frame holds still"
+    with test_tabs {
+  set_time_limit(8m)
+  tab = open_paused(width: 320, height: 800).tab
+  tab.set_gpu_drawing(false)
+  for width in [320, 360, 390, 768] {
+    tab.resize(width, 800)
+    canvas = tab.bounding_box(css("canvas"))
+    for (tool, tint) in [("Pop", "Sides"), ("Wet", "Pressure"), ("Blow", "Dye")] {
+      tab.click(tool)
+      tab.click(tint)
+      expect tab.bounding_box(css("canvas")) == canvas
+      expect not tab.overflows_horizontally(css("html, hgroup, .figures, .legend, footer"))
+      boxes = tab.bounding_boxes(css("h1, hgroup p, .figures div, .legend, canvas, button"))
+      expect boxes.size == 16
+      for index, box in boxes {
+        expect box.x >= 0.0 and box.x + box.width <= F64(width)
+        expect box.y >= 0.0 and box.y + box.height <= 800.0
+        expect not boxes[..index].any(other => other.overlaps(box))
+      }
+    }
+  }
 }
 
 test "the page starts playing unless motion is reduced" with test_tabs {
