@@ -3,12 +3,16 @@
 import shading { Vec2, direction, vec2 }
 import test_tabs { BrowserTab, TestColor, css, open_blank_tab, open_tab, wait }
 import ./framing
-import ./hand { Touch }
+import ./hand { Tool, Touch }
 import ./looks { Look }
 import ./snapshot { Snapshot }
 import ./world
 
 data Scene { tab: BrowserTab, canvas_size: Vec2, first: Snapshot }
+data Totals { bubbles: Int, held: Int, escaped: Int, blown: Int }
+
+// A tab's clock counts whole milliseconds, so waits of a single step would drift.
+const three_steps = 50ms
 
 const red = direction(0.4)
 const green = direction(2.6)
@@ -50,9 +54,13 @@ fn Scene.color(self, place: Vec2) -> TestColor {
   @tab.color_at(css("canvas"), x, y)
 }
 
-fn Scene.press(self, place: Vec2) {
+fn Scene.point_at(self, place: Vec2) {
   (x, y) = @pixel(place)
   @tab.point_at(css("canvas"), x, y)
+}
+
+fn Scene.press(self, place: Vec2) {
+  @point_at(place)
   @tab.pointer_down()
 }
 
@@ -62,11 +70,47 @@ fn Scene.tap(self, place: Vec2) {
   redraw(@tab)
 }
 
-// The world as the page should have it after one tap.
-fn Scene.twin_after(self, touch: Touch) -> world.World {
+// Holds the pointer at each place for three steps, and then lets go.
+fn Scene.drag(self, places: [Vec2]) {
+  @tab.set_gpu_drawing(false)
+  @press(places[0])
+  for place in places {
+    @point_at(place)
+    wait(three_steps)
+  }
+
+  @tab.pointer_up()
+}
+
+fn thrice_each(places: [Vec2]) -> List<Vec2> { places.flat_map(place => List.filled(3, place)) }
+
+// The world as the page should have it after one press, which is at each place for a step.
+fn Scene.twin_after(self, tool: Tool, places: [Vec2]) -> world.World {
   var twin = world.start(1, @canvas_size.x / @canvas_size.y)
-  world.step(edit twin, touch)
+  for index, place in places {
+    world.step(edit twin, Touch { tool, place, is_new: index == 0 })
+  }
+
   twin
+}
+
+// The page's figures, once they've caught up with the world.
+fn Scene.figures(self) -> Totals {
+  @tab.set_gpu_drawing(false)
+  wait(300ms)
+  numbers = @tab.texts(css("dd")).filter_map(text => text.replace(",", "").to_int())
+  [bubbles, held, escaped, blown] = numbers else panic("There should be four figures.")
+  Totals { bubbles, held, escaped, blown }
+}
+
+fn Totals.of(twin: world.World) -> Totals {
+  counted = world.take_census(twin)
+  Totals {
+    bubbles: counted.bubbles(),
+    held: counted.held,
+    escaped: counted.escaped,
+    blown: counted.blown,
+  }
 }
 
 fn Scene.hues(self, bubbles: [Look]) -> List<Str> {
@@ -140,7 +184,7 @@ test "the page shows the world's figures, and a key to each tint" with test_tabs
   scene.tap(place)
   run_for(scene.tab, 250ms)
 
-  counted = world.take_census(scene.twin_after(Touch { tool: :pop, place }))
+  counted = world.take_census(scene.twin_after(:pop, [place]))
   figures = [counted.bubbles(), counted.held, counted.escaped, counted.blown]
   expect counted.escaped > 0
   expect scene.tab.texts(css("dt")) == ["Bubbles", "Air in the foam", "+ escaped", "= blown"]
@@ -204,6 +248,64 @@ test "blowing makes a bubble under the pointer, and a tap of the pin pops it" wi
   expect scene.is_dark(place)
 }
 
+test "dragging blows a string of bubbles along the pointer's path" with test_tabs {
+  set_time_limit(8m)
+  scene = open_paused()
+  before = scene.figures()
+  path = List.filled_by(7, k => scene.clearing() + vec2(F32(k - 3) * 6, 0) + 0.3)
+  scene.drag(path)
+  after = scene.figures()
+  expect after == Totals.of(scene.twin_after(:blow, thrice_each(path)))
+  expect after.blown > before.blown
+  redraw(scene.tab)
+  for place in [path[0], path[2], path[4]] {
+    expect not scene.is_dark(place) and scene.is_dark(place - vec2(0, 12))
+  }
+}
+
+test "dragging the pin pops a row of bubbles, and moving it without a press pops none"
+    with test_tabs {
+  set_time_limit(8m)
+  scene = open_paused()
+  before = scene.figures()
+  path = List.filled_by(4, k => vec2(40.5 + F32(k) * 30, scene.first.size().y - 20.5))
+  scene.tab.click("Pop")
+  for place in path { scene.point_at(place) }
+  expect scene.figures() == before
+
+  scene.drag(path)
+  after = scene.figures()
+  expect after == Totals.of(scene.twin_after(:pop, thrice_each(path)))
+  expect after.bubbles < before.bubbles - 4
+}
+
+test "letting go off the canvas ends the press" with test_tabs {
+  set_time_limit(8m)
+  scene = open_paused()
+  (inside, above) = (scene.clearing() + 0.3, vec2(100, -10))
+  expect scene.pixel(above).1 < 0.0
+  scene.drag([inside, above])
+  scene.point_at(inside)
+  expect scene.figures() == Totals.of(scene.twin_after(:blow, thrice_each([inside, above])))
+}
+
+test "the latest finger goes on when another lifts, and stops when the touch is canceled"
+    with test_tabs {
+  set_time_limit(8m)
+  scene = open_paused()
+  scene.tab.set_gpu_drawing(false)
+  place = scene.clearing() + 0.3
+  (x, y) = scene.pixel(place)
+  scene.tab.finger_down(css("canvas"), x + 100.0, y, finger: 1)
+  scene.tab.finger_down(css("canvas"), x, y, finger: 2)
+  wait(three_steps)
+  scene.tab.finger_move(css("canvas"), x + 150.0, y, finger: 1)
+  scene.tab.finger_up(finger: 1)
+  wait(three_steps)
+  scene.tab.cancel_touch()
+  expect scene.figures() == Totals.of(scene.twin_after(:blow, List.filled(6, place)))
+}
+
 test "a popped bubble leaves a ring of mist" with test_tabs {
   set_time_limit(8m)
   scene = open_paused()
@@ -211,7 +313,7 @@ test "a popped bubble leaves a ring of mist" with test_tabs {
   scene.tab.press("p")
   scene.tap(place)
 
-  highest = world.look_at(scene.twin_after(Touch { tool: :pop, place })).specks[..4]
+  highest = world.look_at(scene.twin_after(:pop, [place])).specks[..4]
   expect scene.is_dark(place) and highest.all(speck => paleness(scene.color(speck.place)) > 70)
 }
 
