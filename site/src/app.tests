@@ -279,6 +279,23 @@ test "dragging the pin pops a row of bubbles, and moving it without a press pops
   expect after.bubbles < before.bubbles - 4
 }
 
+test "a flick of the pin pops its whole path, even if it ends off the canvas between two steps"
+    with test_tabs {
+  set_time_limit(8m)
+  scene = open_paused()
+  before = scene.figures()
+  start = vec2(60.5, scene.first.size().y - 20.5)
+  end = start + vec2(100, 45)
+  expect scene.pixel(end).1 > F64(scene.canvas_size.y)
+  scene.tab.click("Pop")
+  scene.press(start)
+  scene.point_at(end)
+  scene.tab.pointer_up()
+  after = scene.figures()
+  expect after.bubbles < before.bubbles - 2
+  expect after == Totals.of(scene.twin_after(:pop, [start, end]))
+}
+
 test "letting go off the canvas ends the press" with test_tabs {
   set_time_limit(8m)
   scene = open_paused()

@@ -32,13 +32,13 @@ pub fn Hand.press(edit self, touch: Touch, edit foam: Foam, edit rng: Rng) {
   claim before Films.wet(_, _, change) { change > 0 }
 
   is_inside = foam.sheet.contains(touch.place)
-  if touch.is_new or not is_inside { (@puff, @last_place) = (none, none) }
-  if not is_inside { return }
+  if touch.is_new { @last_place = none }
+  if touch.is_new or not is_inside { @puff = none }
 
   match touch.tool {
-    :blow => @blow(touch.place, edit foam, edit rng)
+    :blow => if is_inside { @blow(touch.place, edit foam, edit rng) }
     :pop => pop_along(@last_place, touch.place, edit foam)
-    :wet => wet(touch.place, edit foam)
+    :wet => if is_inside { wet(touch.place, edit foam) }
   }
 
   @last_place = touch.place
@@ -68,12 +68,13 @@ fn Hand.next_puff(edit self, place: Vec2, edit foam: Foam, edit rng: Rng) -> Puf
   Puff { bubble: try foam.start_bubble(place, direction(@hue)), start: place }
 }
 
-// A quick stroke crosses several bubbles in one step, and pops them all. A pin that's held still
-// spares the bubbles that close in on it.
+// A quick stroke crosses several bubbles in one step, and pops them all, even on its way out of the
+// frame. A pin that's held still spares the bubbles that close in on it.
 fn pop_along(from: Vec2?, to: Vec2, edit foam: Foam) {
   count = if from is some(start) { (to - start).length().ceil().to_int_clamped() } else { 1 }
   for index in 0..count {
     place = to.mix(from else to, F32(index) / F32(count))
+    if not foam.sheet.contains(place) { continue }
     if BubbleId.of(foam.sheet.owner_near(place)) is some(bubble) { foam.pop(bubble) }
   }
 }

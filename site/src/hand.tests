@@ -32,6 +32,13 @@ test "a quick stroke of the pin pops every bubble on its way" {
   expect foam.air.amounts[1..6].map(amount => amount > 0) == [false, false, false, true, true]
 }
 
+test "a quick stroke into or out of the frame pops what it crosses, and nothing that it passes over" {
+  var foam = foam_like(["1234", "5678"])
+  (inside, outside) = (vec2(2, 18), vec2(40, -12))
+  stroke(edit foam, :pop, each([inside, outside], [outside, inside]))
+  expect foam.bubbles() == [1, 4, 7, 8]
+}
+
 test "two taps of the pin spare the bubble between them" {
   var foam = foam_like(["123"]), hand = Hand(), rng = random.new(1)
   for place in [vec2(5, 5), vec2(25, 5)] {

@@ -30,6 +30,9 @@ var held: Press? = none
 // A quick tap can begin and end between two steps, so it's kept until one has seen it.
 var unseen: Press? = none
 
+// So is the last move of a flick.
+var unseen_move: Press? = none
+
 fn Press.of(event: PointerEvent) -> Press {
   Press {
     pointer: event.id,
@@ -41,7 +44,13 @@ fn Press.of(event: PointerEvent) -> Press {
 fn press(event: PointerEvent) {
   if event.button != 0 { return }
   @held = Press.of(event)
-  @unseen = @held
+  (@unseen, @unseen_move) = (@held, none)
+}
+
+fn drag(event: PointerEvent) {
+  if @held?.pointer != event.id { return }
+  @held = Press.of(event)
+  @unseen_move = @held
 }
 
 fn release(event: PointerEvent) {
@@ -50,7 +59,7 @@ fn release(event: PointerEvent) {
 
 fn next_touch(sheet_size: Vec2) -> Touch? {
   is_new = @unseen is not none
-  Press { place, canvas_size, .. } = try (@unseen.take() else @held)
+  Press { place, canvas_size, .. } = try (@unseen.take() else @unseen_move.take() else @held)
   camera = framing.camera(sheet_size, canvas_size)
   Touch { tool: controls.tool, place: camera.top_left + place / canvas_size * camera.size, is_new }
 }
@@ -136,7 +145,7 @@ pub view Stage() {
       aria-label="Colored bubbles in a brass frame. Press on them to use the chosen tool."
       on.mount={@screen = element}
       on.pointerdown={press(event)}
-      on.pointermove={if @held?.pointer == event.id { @held = Press.of(event) }}
+      on.pointermove={drag(event)}
       on.pointerup={release(event)}
       on.pointercancel={release(event)}
     ></canvas>
