@@ -8,6 +8,7 @@ pub data Census { classes: List<Class>, blown: Int, held: Int, escaped: Int }
 pub fn Census.of(foam: Foam) -> Census {
   // The air that's in the foam is added up afresh, and the three figures still always balance.
   claim result.held + result.escaped == result.blown
+  claim result.held == foam.air.amounts.sum() and result.escaped == foam.air.escaped
 
   counts = foam.bubbles().map(bubble => foam.survey.sides[bubble].clamp(fewest_sides, most_sides))
   var classes = List<Class>()

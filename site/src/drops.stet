@@ -1,7 +1,7 @@
 // Drops that gather on wet walls, run down the seams, and soak in wherever they stop.
 import random { Rng }
 import shading { Vec2, sqrt, vec2 }
-import ./foam/films { Film, soaked }
+import ./foam/films { Film, Films, soaked }
 import ./foam/foam { Foam }
 import ./foam/sheet { Sheet }
 import ./foam/survey { Pair }
@@ -26,7 +26,7 @@ pub type Drop {
 
 pub fn step(edit drops: List<Drop>, edit foam: Foam, edit rng: Rng) {
   // A drop takes a thirtieth of a wall's liquid at most.
-  claim before Foam.wet(_, wall, change) {
+  claim before Films.wet(_, wall, change) {
     change >= 0
       or ((old foam).films.walls.get(wall) is some(film) and -change * 30 <= film.thickness)
   }

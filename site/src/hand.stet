@@ -4,7 +4,7 @@ import shading { Vec2, direction }
 import ./foam/films { Films, soaked }
 import ./foam/foam { Foam }
 import ./foam/ids { BubbleId }
-import ./foam/sheet { cell_area }
+import ./foam/sheet { Sheet, cell_area }
 import ./foam/survey { Pair }
 
 const wet_radius: F32 = 10
@@ -25,7 +25,11 @@ pub type Hand { puff: Puff? = none, last_place: Vec2? = none, hue: F32 = 0 }
 pub fn Hand.new() -> Hand { Hand {} }
 
 pub fn Hand.press(edit self, touch: Touch, edit foam: Foam, edit rng: Rng) {
-  claim before Foam.pop(_, _) { touch.tool == :pop }
+  // Only the pin pops, and only a bubble that it has just found at a place on its way.
+  claim before Foam.pop(_, bubble) {
+    touch.tool == :pop and last Sheet.owner_near returned found and found == bubble
+  }
+
   claim touch.tool == :pop or foam.air.escaped == old foam.air.escaped
 
   // No tool thins a wall.

@@ -5,6 +5,7 @@ import ./blower { Blower, Breath }
 import ./census { Census }
 import ./drops { Drop }
 import ./foam/air { Air }
+import ./foam/films { Film, Films }
 import ./foam/foam { Foam }
 import ./foam/sheet { Sheet }
 import ./framing
@@ -34,8 +35,10 @@ claim never uses Sheet.put except [Foam.step, Foam.pop, Foam.start_bubble]
 claim never uses Air.release except [Foam.step, Foam.pop]
 claim never uses Air.merge except [Foam.step]
 claim never uses Air.leak except [Foam.step]
+claim never uses Film.wet except [Foam.step, drops.step, Hand.press]
 claim never uses Sheet.new except [start]
 claim never uses Air.new except [start]
+claim never uses Films.new except [start]
 
 // `aspect` is the canvas's width over its height.
 export fn start(seed: u32, aspect: F32) -> World {
