@@ -45,3 +45,16 @@ test "a new wall is as wet as those that it meets, and the old ones keep their t
   expect thickness(films, top) < thickness(films, Pair { low: 2, high: 3 }) < fresh / 3
   expect not films.walls.has(Pair { low: 1, high: 4 })
 }
+
+test "however wet its neighbors are, a wall only drains a little in a step" (
+  thicknesses: [Thickness; 16],
+) {
+  survey = bricks()
+  var before = drained(0)
+  for index, pair in survey.walls.keys() { before.wet(pair, thicknesses[index] - fresh) }
+  var after = copy before
+  after.drain(survey.corners, 40)
+  for pair, film in before.walls {
+    expect film.thickness - thickness(after, pair) < soaked / 100
+  }
+}

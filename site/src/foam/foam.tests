@@ -29,6 +29,18 @@ test "large bubbles swallow a small one, and get all of its air" {
   expect foam.air.amounts[1..4].sum() == 1500 * cell_area
 }
 
+test "air crosses a wall either way, and a wall that's twice as long passes twice as much" {
+  (tight, long_side, short_side) = each((1, 2, 3), (3, 2, 1))
+  var foam = foam_like(["{long_side}{tight}{short_side}", "{long_side}{tight}0"])
+  foam.air.blow(u16(tight), 100 * cell_area)
+  var rng = random.new(1)
+  for wall, film in copy foam.films.walls { foam.trade(wall, film, edit rng) }
+
+  // Half a unit of pressure drives 225 through each ten cells of wall, less a little as it falls.
+  expect 445 <= foam.air.amounts[long_side] - 200 * cell_area <= 450
+  expect 221 <= foam.air.amounts[short_side] - 100 * cell_area <= 225
+}
+
 test "a bubble that's covered up leaves its air to the nearest one" {
   var foam = foam_like(["1111"])
   covered = foam.start_bubble(vec2(5, 5), vec2(1, 0)) else panic("There's no id.")
