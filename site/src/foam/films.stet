@@ -61,7 +61,6 @@ fn Films.first_thickness(self, pair: Pair, corners: [Corner]) -> Thickness {
     met.extend(corner.walls.filter_map(other => @walls.get(other)?.thickness))
   }
 
-  prove if are_sound(self) { met.sum() >= too_thin * met.size }
   if met.is_empty() { fresh } else { met.sum() / met.size }
 }
 

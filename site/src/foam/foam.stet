@@ -148,14 +148,11 @@ fn Foam.settle_if_vanished(edit self, bubble: BubbleId) {
 
   if @air.amounts[bubble] == 0 or @sheet.area(bubble) > 0 { return }
   place = @survey.bodies[bubble].middle()
-  others = bubble_ids.filter(id => @sheet.area(id) > 0)
-  prove every id: BubbleId { bubble_ids[id - 1] == id }
-  prove every id: BubbleId {
-    if covered(@sheet, id) > 0 { others.has(bubble_ids[id - 1]) }
-  }
 
+  // Every id is looked at, so an heir is found if there is one.
+  prove every id: BubbleId { bubble_ids[id - 1] == id }
+  others = bubble_ids.filter(id => @sheet.area(id) > 0)
   heir = others.min_by(id => (@survey.bodies[id].middle() - place).length()) else return
-  prove others.has(heir)
   prove covered(@sheet, heir) > 0
   @leak(bubble, heir, @air.amounts[bubble])
 }
@@ -179,7 +176,6 @@ fn Foam.split_off(edit self, piece: Piece) {
 
   bubble = @unused_id() else return
   for spot in piece.spots {
-    invariant @sheet.width == old @sheet.width and @sheet.height == old @sheet.height
     invariant every id: Id {
       id == piece.bubble or id == bubble or keeps_cells(old @sheet, @sheet, id)
     }

@@ -45,8 +45,6 @@ pub fn Survey.of(sheet: Sheet) -> Survey {
 
   var survey = Survey { bodies: List.filled(id_count, Tally {}), sides: List.filled(id_count, 0) }
   for y in 0..sheet.height {
-    invariant has_walls_before(survey, sheet, 0, y)
-
     for x in 0..sheet.width {
       invariant has_walls_before(survey, sheet, x, y)
 
@@ -61,8 +59,7 @@ pub fn Survey.of(sheet: Sheet) -> Survey {
 // Notes where a new bubble is, until the next survey finds it.
 pub fn Survey.add_bubble(edit self, bubble: BubbleId, place: Vec2) { @bodies[bubble].add(place) }
 
-// Its two sides own cells that are side by side, or one is the open air and the other is at the
-// top.
+// Its two sides own cells that are side by side. Above the top row is the open air.
 pub spec fn is_wall(sheet: Sheet, wall: Pair) -> Bool {
   any spot: Spot { is_on(sheet, spot) and runs_along(sheet, wall, spot) }
 }

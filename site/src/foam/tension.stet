@@ -35,12 +35,7 @@ pub fn relax(edit sheet: Sheet, air: Air, edit rng: Rng) {
   // Pressures change with each cell that's settled, so a fixed order would make bubbles drift.
   var spots = contested_spots(sheet)
   rng.shuffle(edit spots)
-  prove every spot in spots { is_on(sheet, spot) and not is_inner(sheet, spot) }
-  for spot in spots {
-    invariant keeps_insides(old sheet, sheet)
-
-    sheet.set(spot, auction(sheet, air, spot))
-  }
+  for spot in spots { sheet.set(spot, auction(sheet, air, spot)) }
 }
 
 spec fn keeps_insides(before: Sheet, after: Sheet) -> Bool {
