@@ -32,6 +32,8 @@ pub unique type World {
 
 // The foam's claims are about these few functions, so nothing in the world may go around them.
 claim never uses Sheet.put except [Foam.step, Foam.pop, Foam.start_bubble]
+claim never uses Foam.pop except [Foam.step, Hand.press]
+claim never uses Hand.press except [step]
 claim never uses Air.release except [Foam.step, Foam.pop]
 claim never uses Air.merge except [Foam.step]
 claim never uses Air.leak except [Foam.step]
@@ -54,7 +56,6 @@ export fn start(seed: u32, aspect: F32) -> World {
 
 export fn step(edit world: World, touch: Touch?) {
   // Only the pointer can pop a bubble whose walls are sound, and only with the pin.
-  claim never uses Foam.pop except [Hand.press, Foam.step]
   claim Foam.burst called
     or touch?.tool == Tool.pop
     or world.foam.air.escaped == old world.foam.air.escaped

@@ -66,6 +66,11 @@ fn Films.first_thickness(self, pair: Pair, corners: [Corner]) -> Thickness {
 
 // Thickens a wall as far as it can go, or thins it if the change is negative.
 pub fn Films.wet(edit self, pair: Pair, change: Int) {
+  claim every other, film in old @walls {
+    @walls.get(other)?.thickness
+      == if other == pair { min(max(film.thickness + change, 0), soaked) } else { film.thickness }
+  }
+
   if edit @walls.get(pair) is some(film) { film.wet(change) }
 }
 

@@ -100,6 +100,9 @@ fn Foam.age(edit self, edit rng: Rng) {
   claim keeps_total(old @air, @air)
   claim stays_closed(old @sheet, @sheet)
 
+  // No bubble that has vanished is overlooked.
+  claim every bubble in bubble_ids { Foam.settle_if_vanished(_, bubble) called }
+
   tension.relax(edit @sheet, @air, edit rng)
   for pair, film in copy @films.walls { @trade(pair, film, edit rng) }
   for bubble in bubble_ids { @settle_if_vanished(bubble) }
