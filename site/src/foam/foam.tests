@@ -60,6 +60,15 @@ test "the nearest bubble gets a vanished one's air, even if either has only just
   expect (foam.air.amounts[covered], foam.air.amounts[cover]) == (0, pooled)
 }
 
+test "a bubble that's down to a part of one cell leaves its air there, and not across the frame" {
+  var foam = foam_like(["100000", "100022"])
+  foam.sheet.set(Spot { x: 50, y: 15 }, Cell { owner: 2, rival: 3, rival_share: 100 })
+  foam.air.blow(3, 150)
+  foam.resurvey()
+  hold(edit foam, 1)
+  expect foam.air.amounts[1..4] == [200 * cell_area, 200 * cell_area + 150, 0]
+}
+
 test "a dry wall between bubbles bursts, and they pool their air and dye" {
   var foam = foam_like(["1222", "1222"])
   (foam.dyes[1], foam.dyes[2]) = (vec2(1, 0), vec2(0, 1))
