@@ -69,6 +69,31 @@ test "a bubble that's down to a part of one cell leaves its air there, and not a
   expect foam.air.amounts[1..4] == [200 * cell_area, 200 * cell_area + 150, 0]
 }
 
+type Offset = Int where 0 <= it < 10
+data Seed { x: Offset, y: Offset }
+
+test "when bubbles vanish from a heap of foam, their air stays in that heap" (
+  seeds: [Seed; 3],
+  is_mirrored: Bool,
+) {
+  set_time_limit(2m)
+
+  // The middle of the small heap is nearer to the seeds than the middle of their own.
+  var foam =
+    foam_like(List.filled(2, if is_mirrored { "222222222222001" } else { "100222222222222" }))
+  for seed in seeds {
+    x = F32(seed.x + if is_mirrored { 100 } else { 40 })
+    _ = foam.start_bubble(vec2(x, F32(8 + seed.y)), vec2(1, 0))
+  }
+
+  for _ in 0..20 {
+    if foam.bubbles().size > 2 { hold(edit foam, 50) }
+  }
+
+  expect foam.bubbles() == [1, 2]
+  expect foam.air.amounts[1] == 200 * cell_area
+}
+
 test "a dry wall between bubbles bursts, and they pool their air and dye" {
   var foam = foam_like(["1222", "1222"])
   (foam.dyes[1], foam.dyes[2]) = (vec2(1, 0), vec2(0, 1))

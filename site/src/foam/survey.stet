@@ -29,7 +29,11 @@ fn Tally.add(edit self, place: Vec2) {
   @sum += place
 }
 
-pub fn Tally.middle(self) -> Vec2 { @sum / F32(max(@count, 1)) }
+pub fn Tally.middle(self) -> Vec2 {
+  require @count > 0
+
+  @sum / F32(@count)
+}
 
 // `bodies` tallies the cells that each bubble owns, and `walls` the cell edges along each wall.
 // `sides` counts each bubble's walls, and the sides of the frame that it touches.
