@@ -133,7 +133,7 @@ fn Foam.trade(edit self, wall: Pair, film: Film, edit rng: Rng) {
   if gap > 0 { @leak(wall.low, wall.high, flow) } else { @leak(wall.high, wall.low, flow) }
 }
 
-// A bubble can lose its last cell before its last air, which then goes to the nearest one.
+// A bubble can lose its last cell before its last air, which then goes to the one in its place.
 fn Foam.settle_if_vanished(edit self, bubble: BubbleId) {
   // No bubble that still covers anything loses air this way, and no other gains any.
   claim every id: BubbleId {
@@ -149,14 +149,12 @@ fn Foam.settle_if_vanished(edit self, bubble: BubbleId) {
     @air.amounts[bubble] == 0
   }
 
-  if @air.amounts[bubble] == 0 or @sheet.area(bubble) > 0 { return }
-  place = @survey.bodies[bubble].middle()
+  claim before Foam.leak(_, from, to) {
+    from == bubble and last Sheet.heir_of(_, from) returned heir and heir == to
+  }
 
-  // Every id is looked at, so an heir is found if there is one.
-  prove every id: BubbleId { bubble_ids[id - 1] == id }
-  others = bubble_ids.filter(id => @sheet.area(id) > 0)
-  heir = others.min_by(id => (@survey.bodies[id].middle() - place).length()) else return
-  prove covered(@sheet, heir) > 0
+  if @air.amounts[bubble] == 0 or @sheet.area(bubble) > 0 { return }
+  heir = @sheet.heir_of(bubble) else return
   @leak(bubble, heir, @air.amounts[bubble])
 }
 
@@ -259,13 +257,12 @@ fn Foam.merge(edit self, from: BubbleId, into: BubbleId) {
 
 // Notes where all of a bubble's walls are, or just the one that faces another bubble.
 fn Foam.shred_walls(edit self, bubble: BubbleId, facing: BubbleId? = none) {
-  center = @survey.bodies[bubble].middle()
   for y in 0..@sheet.height {
     for x in 0..@sheet.width {
       wall = Pair.at(@sheet, x, y) else continue
       if not (wall.has(bubble) and wall.has(facing else bubble)) { continue }
       place = vec2(F32(x), F32(y))
-      outward = (place - center).normalize_or_zero()
+      outward = (place - @survey.bodies[bubble].middle()).normalize_or_zero()
       @shreds.push(Shred { place, outward, dye: @dyes[bubble] })
     }
   }

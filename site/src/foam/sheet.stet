@@ -1,7 +1,7 @@
 // The sheet is a grid of cells, in rows from the top. A wall can run through a cell, which two
 // bubbles then share, so walls move smoothly and not a cell at a time.
 import shading { Vec2, vec2 }
-import ./ids { Id, id_count, open_air }
+import ./ids { BubbleId, Id, id_count, open_air }
 
 // Areas are counted in these parts of a cell.
 pub const cell_area = 256
@@ -19,17 +19,25 @@ pub fn Cell.share_of(self, id: Id) -> Int {
   owned + if @rival == id { Int(@rival_share) } else { 0 }
 }
 
+// Its owner, or else the bubble that shares it with the open air.
+fn Cell.bubble(self) -> BubbleId? {
+  BubbleId.of(if @owner == open_air and @rival_share > 0 { @rival } else { @owner })
+}
+
 pub data Spot { x: Int, y: Int }
 
 pub fn Spot.center(self) -> Vec2 { vec2(F32(@x) + 0.5, F32(@y) + 0.5) }
 
+// `last_cells` has the index of the cell at which each id's area last ran out.
 pub type Sheet {
   pub readonly width: Span,
   pub readonly height: Span,
   pub readonly cells: List<Cell>,
   areas: List<Int>,
+  last_cells: List<Size> = List.filled(id_count, 0),
 }
   claim @cells.size == @width * @height and @areas.size == id_count
+  claim @last_cells.size == id_count
   // Pressures are worked out from these areas, so each has to be what its bubble really covers.
   claim every id: Id { @areas[id] == @cells.sum(cell => cell.share_of(id)) }
 
@@ -65,6 +73,35 @@ pub fn Sheet.spot_near(self, place: Vec2) -> Spot {
 pub fn Sheet.owner_near(self, place: Vec2) -> Id {
   spot = @spot_near(place)
   @at(spot.x, spot.y).owner
+}
+
+// The bubble that took the last cell of one that has vanished. If the open air took it, this is the
+// bubble that comes nearest to that cell.
+pub fn Sheet.heir_of(self, vanished: BubbleId) -> BubbleId? {
+  claim (result is none) == every id: BubbleId { @areas[id] == 0 }
+  claim if result is some(heir) { @areas[heir] > 0 }
+  claim if @cells.get(@last_cells[vanished]) is some(cell) and cell.owner != open_air {
+    result == cell.owner
+  }
+
+  last = @last_cells[vanished]
+  if @cells[last].bubble() is some(taker) { return taker }
+
+  var heir: BubbleId? = none, least = 0
+  for index, cell in @cells {
+    invariant if heir is some(id) {
+      @areas[id] > 0
+    } else {
+      every id: BubbleId { @cells[..index].sum(seen => seen.share_of(id)) == 0 }
+    }
+
+    bubble = cell.bubble() else continue
+    (across, down) = (index % @width - last % @width, index / @width - last / @width)
+    distance = across * across + down * down
+    if heir is none or distance < least { (heir, least) = (bubble, distance) }
+  }
+
+  heir
 }
 
 // Whether the cell has a different owner from one of the four beside it.
@@ -121,12 +158,20 @@ pub fn Sheet.hand_over(edit self, from: Id, to: Id) {
 }
 
 fn Sheet.put(edit self, index: Int, cell: Cell) {
+  claim every id: Id {
+    if @areas[id] == 0 {
+      @last_cells[id] == if old @areas[id] > 0 { index } else { old @last_cells[id] }
+    }
+  }
+
   before = @cells[index]
   @areas[before.owner] -= cell_area - Int(before.rival_share)
   @areas[before.rival] -= Int(before.rival_share)
   @areas[cell.owner] += cell_area - Int(cell.rival_share)
   @areas[cell.rival] += Int(cell.rival_share)
   @cells[index] = cell
+  if @areas[before.owner] == 0 { @last_cells[before.owner] = index }
+  if before.rival_share > 0 and @areas[before.rival] == 0 { @last_cells[before.rival] = index }
 }
 
 // It has the same part of each cell as it had.
