@@ -41,6 +41,17 @@ test "air crosses a wall either way, and a wall that's twice as long passes twic
   expect 221 <= foam.air.amounts[short_side] - 100 * cell_area <= 225
 }
 
+test "two bubbles trade no air in the step in which they part" {
+  var foam = foam_like(["102"])
+  for x in 10..20 { foam.sheet.set(Spot { x, y: 5 }, Cell.whole(1)) }
+  foam.air.blow(1, 20 * cell_area)
+  foam.resurvey()
+  wall = Pair { low: 1, high: 2 }
+  expect foam.films.walls.has(wall)
+  hold(edit foam, 1)
+  expect not foam.films.walls.has(wall) and foam.air.amounts[2] == 100 * cell_area
+}
+
 test "a bubble that's covered up leaves its air to the nearest one" {
   var foam = foam_like(["1111"])
   covered = foam.start_bubble(vec2(5, 5), vec2(1, 0)) else panic("There's no id.")
