@@ -79,9 +79,9 @@ pub fn Foam.step(edit self, edit rng: Rng) {
   // Until a wall bursts, no air gets out, and the open air doesn't get into a bubble.
   claim Foam.burst called or (keeps_total(old @air, @air) and stays_closed(old @sheet, @sheet))
 
-  // Air is only traded through the walls that the step began with. Its other two ways to move are
-  // out of a bubble that has vanished, and into a piece that has split off.
-  claim before Foam.trade(_, wall, _, _) { (old @films).walls.has(wall) }
+  // Air is only traded between bubbles that are touching at that moment. Its other two ways to move
+  // are out of a bubble that has vanished, and into a piece that has split off.
+  claim before Foam.trade(foam, wall, _, _) { is_wall(foam.sheet, wall) }
   claim never uses Air.leak except [Foam.leak]
   claim never uses Foam.leak except [Foam.trade, Foam.settle_if_vanished, Foam.split_off]
 
