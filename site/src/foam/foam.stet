@@ -104,13 +104,13 @@ fn Foam.age(edit self, edit rng: Rng) {
   claim every bubble in bubble_ids { Foam.settle_if_vanished(_, bubble) called }
 
   tension.relax(edit @sheet, @air, edit rng)
-  for pair, film in copy @films.walls { @trade(pair, film, edit rng) }
   for bubble in bubble_ids { @settle_if_vanished(bubble) }
   if rng.chance(stray_search_chance) and pieces.find_stray(@sheet) is some(piece) {
     @split_off(piece)
   }
 
   @resurvey()
+  for pair, film in copy @films.walls { @trade(pair, film, edit rng) }
   @films.drain(@survey.corners, @sheet.size().y)
 }
 
