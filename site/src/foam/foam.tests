@@ -126,6 +126,20 @@ test "a wall that's just thick enough never bursts" {
   expect foam.air.escaped == 0 and foam.fullness() == 1
 }
 
+test "a bubble that's blown among dry walls doesn't start out ready to burst" {
+  var foam = foam_like(["1122", "1122"]), rng = random.new(1)
+  for wall, _ in copy foam.films.walls { foam.wet(wall, -soaked) }
+  bubble = foam.start_bubble(vec2(20, 10), vec2(1, 0)) else panic("There's no id.")
+  for _ in 0..10 {
+    _ = foam.inflate(bubble, 5 * cell_area)
+    foam.age(edit rng)
+  }
+
+  for low in [1, 2] {
+    expect foam.films.walls[Pair { low: u16(low), high: bubble }].thickness >= too_thin
+  }
+}
+
 test "a bubble takes no air once it's too tight, or has been popped" {
   var foam = foam_like(["1"])
   expect foam.inflate(1, 70 * cell_area)
