@@ -31,8 +31,8 @@ pub fn Films.follow(edit self, survey: Survey) {
     if @walls.has(pair) { @walls[pair].thickness == film.thickness }
   }
 
-  // No wall starts out too thin, unless there's one that already was.
-  claim if are_sound(old self) { are_sound(self) }
+  // However dry the foam is, a new wall has to lose half of its liquid before it can burst.
+  claim every pair, film in @walls { (old @walls).has(pair) or film.thickness / 2 >= too_thin }
 
   var walls = Map<Pair, Film>()
   for pair, edges in survey.walls {
@@ -43,20 +43,10 @@ pub fn Films.follow(edit self, survey: Survey) {
   @walls = walls
 }
 
-spec fn are_sound(films: Films) -> Bool {
-  every _, film in films.walls { film.thickness >= too_thin }
-}
-
 // A new wall is drawn out of the ones that it meets, so it's as wet as they are.
 fn Films.first_thickness(self, pair: Pair, corners: [Corner]) -> Thickness {
-  claim if are_sound(self) { result >= too_thin }
-
   var met = List<Thickness>()
   for corner in corners {
-    invariant if are_sound(self) {
-      every thickness in met { thickness >= too_thin }
-    }
-
     if not corner.walls.has(pair) { continue }
     met.extend(corner.walls.filter_map(other => @walls.get(other)?.thickness))
   }
