@@ -8,6 +8,8 @@ pub const fresh = soaked * 7 / 10
 // A wall can only burst by itself when it's thinner than this.
 pub const too_thin = soaked / 20
 
+const thinnest_new = soaked / 10
+
 pub type Thickness = Int where 0 <= it <= soaked
 pub data Film { thickness: Thickness, length: Size, middle: Vec2 }
 
@@ -43,7 +45,8 @@ pub fn Films.follow(edit self, survey: Survey) {
   @walls = walls
 }
 
-// A new wall is drawn out of the ones that it meets, so it's as wet as they are.
+// A new wall is drawn out of the ones that it meets, so it's as wet as they are, unless they're
+// dry.
 fn Films.first_thickness(self, pair: Pair, corners: [Corner]) -> Thickness {
   var met = List<Thickness>()
   for corner in corners {
@@ -51,7 +54,7 @@ fn Films.first_thickness(self, pair: Pair, corners: [Corner]) -> Thickness {
     met.extend(corner.walls.filter_map(other => @walls.get(other)?.thickness))
   }
 
-  if met.is_empty() { fresh } else { met.sum() / met.size }
+  if met.is_empty() { fresh } else { max(met.sum() / met.size, thinnest_new) }
 }
 
 // Thickens a wall as far as it can go, or thins it if the change is negative.
