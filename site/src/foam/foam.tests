@@ -140,6 +140,14 @@ test "a bubble that's blown among dry walls doesn't start out ready to burst" {
   }
 }
 
+test "a soaked wall is still soaked after the bubble behind it has popped" {
+  var foam = foam_like(["11", "23"])
+  for wall, _ in copy foam.films.walls { foam.wet(wall, -soaked) }
+  foam.wet(Pair { low: 1, high: 2 }, soaked)
+  foam.pop(1)
+  expect foam.films.walls[Pair { low: open_air, high: 2 }].thickness == soaked
+}
+
 test "a bubble takes no air once it's too tight, or has been popped" {
   var foam = foam_like(["1"])
   expect foam.inflate(1, 70 * cell_area)
