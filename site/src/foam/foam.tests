@@ -1,4 +1,5 @@
 import shading { vec2 }
+import ./films { Thickness }
 import ./sketches { sketch }
 
 // A foam in which each bubble of the sketch has just the air for its area.
@@ -146,6 +147,49 @@ test "a soaked wall is still soaked after the bubble behind it has popped" {
   foam.wet(Pair { low: 1, high: 2 }, soaked)
   foam.pop(1)
   expect foam.films.walls[Pair { low: open_air, high: 2 }].thickness == soaked
+}
+
+type Digit = Int where 0 <= it <= 4
+type Upheaval = pop(Digit) | burst(Digit) | split
+
+// The wall along each edge of the blocks in a sketch, if there is one.
+fn walls_by_place(foam: Foam) -> List<Pair?> {
+  var walls = List<Pair?>()
+  for y in 0..foam.sheet.height by 10 {
+    for x in 0..foam.sheet.width by 10 {
+      walls.push(Pair.at(foam.sheet, x, y + 5))
+      walls.push(Pair.at(foam.sheet, x + 5, y))
+    }
+  }
+
+  walls
+}
+
+test "after a pop, a burst or a split, each wall is as wet as the wettest that it's made of" (
+  blocks: [Digit; 6],
+  thicknesses: [Thickness; 10],
+  upheaval: Upheaval,
+) {
+  digits = blocks.map(digit => "{digit}").join("")
+  var before = foam_like([digits[..3], digits[3..]])
+  pairs = before.films.walls.keys()
+  for index, pair in pairs { before.wet(pair, thicknesses[index] - films.fresh) }
+  var after = copy before
+  match upheaval {
+    :pop(digit) => after.pop(BubbleId.of(digit) else return)
+    :burst(index) => after.burst(pairs.get(index) else return)
+    :split => after.split_off(pieces.find_stray(after.sheet) else return)
+  }
+
+  after.resurvey()
+  old_walls = walls_by_place(before)
+  var wettest = Map<Pair, Int>()
+  for place, wall in walls_by_place(after) {
+    (some(now), some(was)) = (wall, old_walls[place]) else continue
+    wettest[now] = max(wettest.get(now) else 0, before.films.walls[was].thickness)
+  }
+
+  for wall, film in after.films.walls { expect wettest.get(wall) == film.thickness }
 }
 
 test "a bubble takes no air once it's too tight, or has been popped" {
