@@ -38,6 +38,7 @@ claim never uses Air.release except [Foam.step, Foam.pop]
 claim never uses Air.merge except [Foam.step]
 claim never uses Air.leak except [Foam.step]
 claim never uses Film.wet except [Foam.step, drops.step, Hand.press]
+claim never uses Films.pass_on except [Foam.step, Foam.pop]
 claim never uses Sheet.new except [start]
 claim never uses Air.new except [start]
 claim never uses Films.new except [start]

@@ -1,5 +1,6 @@
 // The liquid in the walls. It runs down through their corners, and wicks up from the trough.
 import shading { Vec2 }
+import ./ids { Id }
 import ./survey { Corner, Pair, Survey }
 
 pub const soaked = 1_000_000
@@ -55,6 +56,42 @@ fn Films.first_thickness(self, pair: Pair, corners: [Corner]) -> Thickness {
   }
 
   if met.is_empty() { fresh } else { max(met.sum() / met.size, thinnest_new) }
+}
+
+// When cells pass from one bubble to another, or to the open air, their walls go with them. Where
+// that makes one wall of two, it's as wet as the wetter. `follow` then drops any that aren't real.
+pub fn Films.pass_on(edit self, from: Id, to: Id) {
+  require from != to
+  claim every pair: Pair {
+    thickness_in(@walls, pair)
+      == max(thickness_in(old @walls, pair), thickness_in(old @walls, former(pair, from, to)))
+  }
+
+  before = copy @walls
+  for pair, film in before {
+    invariant every wall: Pair {
+      source = former(wall, from, to)
+      is_done = source is some(done) and not _rest.has(done)
+      passed = if is_done { thickness_in(old @walls, source) } else { -1 }
+      thickness_in(@walls, wall) == max(thickness_in(old @walls, wall), passed)
+    }
+
+    if not pair.has(from) { continue }
+    renamed = Pair.between(to, if pair.low == from { pair.high } else { pair.low }) else continue
+    edit kept = @walls.get_or_insert(renamed, film)
+    kept.thickness = max(kept.thickness, film.thickness)
+  }
+}
+
+// The wall that had `from` where this one has `to`.
+spec fn former(wall: Pair, from: Id, to: Id) -> Pair? {
+  if wall.low == to { return Pair.between(from, wall.high) }
+  if wall.high == to { Pair.between(wall.low, from) } else { none }
+}
+
+// This is -1 if there's no such wall.
+spec fn thickness_in(walls: Map<Pair, Film>, wall: Pair?) -> Int {
+  if wall is some(pair) and walls.get(pair) is some(film) { film.thickness } else { -1 }
 }
 
 // Thickens a wall as far as it can go, or thins it if the change is negative.

@@ -70,8 +70,9 @@ pub fn Foam.step(edit self, edit rng: Rng) {
   claim never uses Air.merge except [Foam.burst]
   claim never uses Air.release except [Foam.burst]
 
-  // Only draining changes a wall's thickness here.
+  // Only draining changes a wall's thickness here, unless the wall passes to another bubble.
   claim never uses Film.wet except [Films.drain]
+  claim never uses Films.pass_on except [Foam.burst, Foam.split_off]
 
   // Cells have no other way to change hands, and each of these says which it may change.
   claim never uses Sheet.put except [tension.relax, Foam.split_off, Foam.burst]
@@ -188,6 +189,7 @@ fn Foam.split_off(edit self, piece: Piece) {
     @sheet.set(spot, Cell { ..@sheet.at(spot.x, spot.y), owner: bubble })
   }
 
+  @films.pass_on(piece.bubble, bubble)
   @leak(piece.bubble, bubble, @air.amounts[piece.bubble])
 }
 
@@ -251,7 +253,12 @@ fn Foam.merge(edit self, from: BubbleId, into: BubbleId) {
   amount = @air.amounts[from]
   @air.merge(from, into)
   @stain(into, @dyes[from], amount)
-  @sheet.hand_over(from, into)
+  @hand_over(from, into)
+}
+
+fn Foam.hand_over(edit self, from: BubbleId, to: Id) {
+  @sheet.hand_over(from, to)
+  @films.pass_on(from, to)
   @resurvey()
 }
 
@@ -353,8 +360,7 @@ pub fn Foam.pop(edit self, bubble: BubbleId) {
 
   @shred_walls(bubble)
   @air.release(bubble)
-  @sheet.hand_over(bubble, open_air)
-  @resurvey()
+  @hand_over(bubble, open_air)
 }
 
 pub fn Foam.wet(edit self, wall: Pair, change: Int) { @films.wet(wall, change) }
