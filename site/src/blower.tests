@@ -21,3 +21,13 @@ test "the blower fills the frame, rests, and starts again once the foam has sunk
   for _ in 0..60 { blower.step(edit foam, edit rng) }
   expect blower.is_blowing and foam.air.blown > blown
 }
+
+test "a straw stops blowing when its bubble is popped, even if another is started at once" {
+  var rng = random.new(1), foam = Foam(80, 50)
+  var breath = Breath.start(edit foam, vec2(10, 40), 0, edit rng) else panic("There's no id.")
+  foam.pop(foam.bubbles()[0])
+  expect Breath.start(edit foam, vec2(70, 40), 0, edit rng) is not none
+  blown = foam.air.blown
+  expect not breath.blow(edit foam)
+  expect foam.air.blown == blown
+}
