@@ -3,8 +3,7 @@
 import math { tau }
 import random { Rng }
 import shading { Vec2, direction, mix, sin, vec2 }
-import ./foam/foam { Dye, Foam }
-import ./foam/ids { BubbleId }
+import ./foam/foam { Dye, Foam, Handle }
 import ./foam/sheet { cell_area }
 
 const straw_count = 4
@@ -18,13 +17,14 @@ const raised_height: F32 = 13
 const lowered_height: F32 = -3
 
 // A bubble that's still being blown.
-pub data Breath { bubble: BubbleId, air_left: Int }
+pub data Breath { bubble: Handle, air_left: Int }
 
 // Most bubbles are small, and a few are large enough to start swallowing the others.
 pub fn Breath.start(edit foam: Foam, place: Vec2, hue: F32, edit rng: Rng) -> Breath? {
   cells = 70 + (rng.float().powi(3) * 420.0).to_int_clamped()
   dye = direction(hue + F32(rng.normal()) * 0.22)
-  Breath { bubble: try foam.start_bubble(place, dye), air_left: cells * cell_area }
+  id = try foam.start_bubble(place, dye)
+  Breath { bubble: foam.handle(id), air_left: cells * cell_area }
 }
 
 // Returns false once the bubble is finished.

@@ -2,7 +2,7 @@
 import random { Rng }
 import shading { Vec2, direction }
 import ./foam/films { Films, soaked }
-import ./foam/foam { Foam }
+import ./foam/foam { Foam, Handle }
 import ./foam/ids { BubbleId }
 import ./foam/sheet { Sheet, cell_area }
 import ./foam/survey { Pair }
@@ -18,7 +18,7 @@ pub type Tool = blow | pop | wet
 // for the first step of a press.
 pub data Touch { tool: Tool, place: Vec2, is_new: Bool = false }
 
-data Puff { bubble: BubbleId, start: Vec2, steps: Size = 0 }
+data Puff { bubble: Handle, start: Vec2, steps: Size = 0 }
 
 pub type Hand { puff: Puff? = none, last_place: Vec2? = none, hue: F32 = 0 }
 
@@ -50,26 +50,27 @@ pub fn Hand.press(edit self, touch: Touch, edit foam: Foam, edit rng: Rng) {
 
 fn Hand.blow(edit self, place: Vec2, edit foam: Foam, edit rng: Rng) {
   under = foam.sheet.owner_near(place)
-  goes_on = @puff is some(held) and (held.bubble == under or held.steps < shortest_puff)
+  goes_on = @puff is some(held) and (held.bubble.id == under or held.steps < shortest_puff)
   if not goes_on { @puff = @next_puff(place, edit foam, edit rng) }
 
   if edit @puff is some(puff) {
     puff.steps += 1
 
     // A large bubble gets more air, so that it's still seen to grow.
-    _ = foam.inflate(puff.bubble, 9 * cell_area + foam.sheet.area(puff.bubble) / 150)
+    _ = foam.inflate(puff.bubble, 9 * cell_area + foam.sheet.area(puff.bubble.id) / 150)
   }
 }
 
 // Pressing on a bubble inflates it. Dragging, or pressing in the open air, starts a new one.
 fn Hand.next_puff(edit self, place: Vec2, edit foam: Foam, edit rng: Rng) -> Puff? {
   is_dragging = @puff is some(last) and (place - last.start).length() > 3
-  if not is_dragging and BubbleId.of(foam.sheet.owner_near(place)) is some(bubble) {
-    return Puff { bubble, start: place }
+  if not is_dragging and BubbleId.of(foam.sheet.owner_near(place)) is some(id) {
+    return Puff { bubble: foam.handle(id), start: place }
   }
 
   @hue += 0.3 + 0.3 * F32(rng.float())
-  Puff { bubble: try foam.start_bubble(place, direction(@hue)), start: place }
+  id = try foam.start_bubble(place, direction(@hue))
+  Puff { bubble: foam.handle(id), start: place }
 }
 
 // A quick stroke crosses several bubbles in one step, and pops them all, even on its way out of the

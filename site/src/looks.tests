@@ -3,8 +3,8 @@ import ./foam/foam { foam_like }
 
 test "a look shows a bubble's place, sides and pressure" {
   var foam = foam_like(["123"])
-  _ = foam.inflate(2, 5 * cell_area)
-  _ = foam.inflate(3, 10 * cell_area)
+  _ = foam.inflate(foam.handle(2), 5 * cell_area)
+  _ = foam.inflate(foam.handle(3), 10 * cell_area)
   looks = follow(none_yet(), foam)
   expect looks[2].center == vec2(15, 5) and looks[2].sides == 4
   expect looks[1].tightness < -0.4 and looks[2].tightness == 0 and looks[3].tightness > 0.4

@@ -34,6 +34,7 @@ pub unique type World {
 claim never uses Sheet.put except [Foam.step, Foam.pop, Foam.start_bubble]
 claim never uses Foam.pop except [Foam.step, Hand.press]
 claim never uses Hand.press except [step]
+claim never uses Air.blow except [Foam.start_bubble, Foam.inflate]
 claim never uses Air.release except [Foam.step, Foam.pop]
 claim never uses Air.merge except [Foam.step]
 claim never uses Air.leak except [Foam.step]

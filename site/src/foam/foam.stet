@@ -28,6 +28,10 @@ pub type Dye = Vec2
 // A bit of a wall that has just burst.
 pub data Shred { place: Vec2, outward: Vec2, dye: Dye }
 
+// One particular bubble. An id won't do for that, since it passes to another when its bubble goes.
+pub type Handle { pub readonly id: BubbleId, generation: Size }
+
+// `generations` counts the bubbles that have had each id.
 pub type Foam {
   pub readonly sheet: Sheet,
   pub readonly air: Air,
@@ -35,6 +39,7 @@ pub type Foam {
   pub readonly films: Films,
   pub readonly dyes: List<Dye>,
   shreds: List<Shred> = [],
+  generations: [Size; id_count] = [0; id_count],
 }
 
 pub fn Foam.new(width: Span, height: Span) -> Foam {
@@ -47,6 +52,9 @@ pub fn Foam.new(width: Span, height: Span) -> Foam {
 pub fn Foam.bubbles(self) -> List<BubbleId> { bubble_ids.filter(id => @is_surveyed(id)) }
 
 fn Foam.is_surveyed(self, id: Id) -> Bool { @survey.bodies[id].count > 0 }
+
+// The bubble that has this id now.
+pub fn Foam.handle(self, id: BubbleId) -> Handle { Handle { id, generation: @generations[id] } }
 
 pub fn Foam.pressure(self, id: Id) -> F32 { tension.pressure(@sheet, @air, id) }
 
@@ -176,7 +184,9 @@ fn Foam.split_off(edit self, piece: Piece) {
     }
   }
 
-  bubble = @unused_id() else return
+  claim renews_ids(old self, self)
+
+  bubble = @take_id() else return
   for spot in piece.spots {
     invariant every id: Id {
       id == piece.bubble or id == bubble or keeps_cells(old @sheet, @sheet, id)
@@ -310,6 +320,15 @@ spec fn stays_closed(before: Sheet, after: Sheet) -> Bool {
   }
 }
 
+// No old handle fits a bubble that has just appeared.
+spec fn renews_ids(before: Foam, after: Foam) -> Bool {
+  every id: BubbleId {
+    before.sheet.area(id) > 0
+      or after.sheet.area(id) == 0
+      or after.generations[id] > before.generations[id]
+  }
+}
+
 spec fn keeps_total(before: Air, after: Air) -> Bool {
   after.amounts.sum() == before.amounts.sum() and after.escaped == before.escaped
 }
@@ -321,12 +340,13 @@ pub fn Foam.start_bubble(edit self, place: Vec2, dye: Dye) -> BubbleId? {
   // It takes no air from the others, and no cells but the few at its place.
   claim every id: BubbleId { result == id or @air.amounts[id] == old @air.amounts[id] }
   claim if result is some(id) { old @air.amounts[id] == 0 and covered(old @sheet, id) == 0 }
+  claim renews_ids(old self, self)
   claim never uses Sheet.put except [Sheet.set]
   claim before Sheet.set(_, spot, _) {
     (spot.center() - (old @sheet).spot_near(place).center()).length() <= 2
   }
 
-  bubble = try @unused_id()
+  bubble = try @take_id()
   center = @sheet.spot_near(place).center()
   for spot in @sheet.spots_within(center, seed_radius) { @sheet.set(spot, Cell.whole(bubble)) }
   @survey.add_bubble(bubble, center)
@@ -337,19 +357,28 @@ pub fn Foam.start_bubble(edit self, place: Vec2, dye: Dye) -> BubbleId? {
   bubble
 }
 
-fn Foam.unused_id(self) -> BubbleId? {
+fn Foam.take_id(edit self) -> BubbleId? {
   for id in bubble_ids {
-    if @air.amounts[id] == 0 and @sheet.area(id) == 0 and not @is_surveyed(id) { return id }
+    if @air.amounts[id] == 0 and @sheet.area(id) == 0 and not @is_surveyed(id) {
+      @generations[id] += 1
+      return id
+    }
   }
 
   none
 }
 
 // Returns false if the bubble has gone, or is too tight to take any more.
-pub fn Foam.inflate(edit self, bubble: BubbleId, amount: Size) -> Bool {
-  if @sheet.area(bubble) == 0 { return false }
-  if @pressure(bubble) > lung_pressure { return false }
-  @air.blow(bubble, amount)
+pub fn Foam.inflate(edit self, bubble: Handle, amount: Size) -> Bool {
+  // The air goes to that very bubble, or to none.
+  claim every id: BubbleId {
+    @air.amounts[id]
+      == old @air.amounts[id] + if result and @handle(id) == bubble { amount } else { 0 }
+  }
+
+  if @sheet.area(bubble.id) == 0 { return false }
+  if @pressure(bubble.id) > lung_pressure { return false }
+  @air.blow(bubble.id, amount)
   true
 }
 

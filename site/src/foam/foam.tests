@@ -132,7 +132,7 @@ test "a bubble that's blown among dry walls doesn't start out ready to burst" {
   for wall, _ in copy foam.films.walls { foam.wet(wall, -soaked) }
   bubble = foam.start_bubble(vec2(20, 10), vec2(1, 0)) else panic("There's no id.")
   for _ in 0..10 {
-    _ = foam.inflate(bubble, 5 * cell_area)
+    _ = foam.inflate(foam.handle(bubble), 5 * cell_area)
     foam.age(edit rng)
   }
 
@@ -194,10 +194,10 @@ test "after a pop, a burst or a split, each wall is as wet as the wettest that i
 
 test "a bubble takes no air once it's too tight, or has been popped" {
   var foam = foam_like(["1"])
-  expect foam.inflate(1, 70 * cell_area)
-  expect not foam.inflate(1, 1)
+  expect foam.inflate(foam.handle(1), 70 * cell_area)
+  expect not foam.inflate(foam.handle(1), 1)
   foam.pop(1)
-  expect not foam.inflate(1, 1)
+  expect not foam.inflate(foam.handle(1), 1)
   expect (foam.air.total(), foam.air.escaped) == (0, 170 * cell_area)
 }
 
