@@ -49,8 +49,8 @@ pub fn Hand.press(edit self, touch: Touch, edit foam: Foam, edit rng: Rng) {
 }
 
 fn Hand.blow(edit self, place: Vec2, edit foam: Foam, edit rng: Rng) {
-  under = foam.sheet.owner_near(place)
-  goes_on = @puff is some(held) and (held.bubble.id == under or held.steps < shortest_puff)
+  under = BubbleId.of(foam.sheet.owner_near(place)).map(id => foam.handle(id))
+  goes_on = @puff is some(held) and (under == held.bubble or held.steps < shortest_puff)
   if not goes_on { @puff = @next_puff(place, edit foam, edit rng) }
 
   if edit @puff is some(puff) {

@@ -26,6 +26,18 @@ test "blowing in the open makes one bubble, and dragging makes a string of them"
   expect (bubble_count(held), bubble_count(dragged)) == (1, 4)
 }
 
+test "when its bubble bursts, the pointer only blows into the next one if it's over it" {
+  is_over = each(false, true)
+  var foam = Foam(100, 40), hand = Hand(), rng = random.new(1)
+  touch = Touch { tool: :blow, place: vec2(20, 20) }
+  hand.press(touch, edit foam, edit rng)
+  foam.pop(1)
+  expect foam.start_bubble(if is_over { touch.place } else { vec2(80, 20) }, vec2(1, 0)) == 1
+  air = foam.air.amounts[1]
+  for _ in 0..shortest_puff { hand.press(touch, edit foam, edit rng) }
+  expect (foam.air.amounts[1] > air) == is_over
+}
+
 test "a quick stroke of the pin pops every bubble on its way" {
   var foam = foam_like(["1234", "5555"])
   stroke(edit foam, :pop, [vec2(5, 5), vec2(25, 5)])

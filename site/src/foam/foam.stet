@@ -376,7 +376,7 @@ pub fn Foam.inflate(edit self, bubble: Handle, amount: Size) -> Bool {
       == old @air.amounts[id] + if result and @handle(id) == bubble { amount } else { 0 }
   }
 
-  if @sheet.area(bubble.id) == 0 { return false }
+  if @handle(bubble.id) != bubble or @sheet.area(bubble.id) == 0 { return false }
   if @pressure(bubble.id) > lung_pressure { return false }
   @air.blow(bubble.id, amount)
   true
