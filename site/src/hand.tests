@@ -1,4 +1,5 @@
 import shading { vec2 }
+import ./foam/films { fresh }
 import ./foam/foam { foam_like }
 
 // Holds the pointer at each place for a step, and then lifts it.
@@ -71,6 +72,12 @@ test "wetting soaks the walls near the pointer" {
   stroke(edit foam, :wet, List.filled(5, vec2(12, 5)))
   expect (foam.films.walls.get(Pair { low: 1, high: 2 })?.thickness else 0) > soaked * 9 / 10
   expect (foam.films.walls.get(Pair { low: 2, high: 3 })?.thickness else soaked) < soaked * 3 / 4
+}
+
+test "wetting reaches a short wall that ends in a corner" {
+  var foam = foam_like(List.filled(4, "11122222") + List.filled(4, "11134444"), scale: 1)
+  wet(vec2(4, 4), edit foam)
+  expect foam.films.walls[Pair { low: 2, high: 3 }].thickness > fresh
 }
 
 test "a press outside the frame does nothing" {

@@ -3,8 +3,8 @@ import ./films { Thickness }
 import ./sketches { sketch }
 
 // A foam in which each bubble of the sketch has just the air for its area.
-pub fn foam_like(rows: [Str]) -> Foam {
-  sheet = sketch(rows)
+pub fn foam_like(rows: [Str], scale: Int = 10) -> Foam {
+  sheet = sketch(rows, scale)
   var foam = Foam { ..Foam(sheet.width, sheet.height), sheet }
   for bubble in bubble_ids { foam.air.blow(bubble, foam.sheet.area(bubble)) }
   foam.resurvey()

@@ -1,11 +1,11 @@
 import ./sheet { Cell, Sheet, Spot }
 
-// Makes a sheet from rows of digits. Each stands for ten cells by ten, and 0 is the open air.
-pub fn sketch(rows: [Str]) -> Sheet {
-  var sheet = Sheet(rows[0].size * 10, rows.size * 10)
+// Makes a sheet from rows of digits. Each stands for a square of cells, and 0 is the open air.
+pub fn sketch(rows: [Str], scale: Int = 10) -> Sheet {
+  var sheet = Sheet(rows[0].size * scale, rows.size * scale)
   for y in 0..sheet.height {
     for x in 0..sheet.width {
-      sheet.set(Spot { x, y }, Cell.whole(rows[y / 10][x / 10] - '0'))
+      sheet.set(Spot { x, y }, Cell.whole(rows[y / scale][x / scale] - '0'))
     }
   }
 
