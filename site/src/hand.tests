@@ -80,6 +80,15 @@ test "wetting reaches a short wall that ends in a corner" {
   expect foam.films.walls[Pair { low: 2, high: 3 }].thickness > fresh
 }
 
+type Digit = Int where 0 <= it <= 9
+
+test "wetting reaches every wall under the spray, whatever its shape" (cells: [Digit; 64]) {
+  digits = cells.map(digit => "{digit}").join("")
+  var foam = foam_like(List.filled_by(8, y => digits[y * 8..y * 8 + 8]), scale: 1)
+  wet(vec2(4, 4), edit foam)
+  expect foam.films.walls.all((_, film) => film.thickness == fresh + soaked / 8)
+}
+
 test "a press outside the frame does nothing" {
   var foam = foam_like(["12"]), hand = Hand(), rng = random.new(1)
   touch = Touch { tool: each(Tool.all), place: each(vec2(-1, 5), vec2(10, 11)) }
