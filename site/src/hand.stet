@@ -85,7 +85,12 @@ fn pop_along(from: Vec2?, to: Vec2, edit foam: Foam) {
 }
 
 fn wet(place: Vec2, edit foam: Foam) {
-  spots = foam.sheet.spots_within(place, wet_radius)
-  walls = Set.of(spots.filter_map(spot => Pair.at(foam.sheet, spot.x, spot.y)))
+  var walls = Set<Pair>()
+  for spot in foam.sheet.spots_within(place, wet_radius) {
+    for found in Pair.both_at(foam.sheet, spot.x, spot.y) {
+      if found is some(wall) { _ = walls.add(wall) }
+    }
+  }
+
   for wall in walls { foam.wet(wall, soaked / 8) }
 }

@@ -10,3 +10,9 @@ test "a popped bubble leaves a mist along its walls, which fades" {
   for _ in 0..71 { step(edit specks, foam.take_shreds(), edit rng) }
   expect specks.is_empty()
 }
+
+test "the mist reaches into a corner, where a cell has two walls" {
+  var foam = foam_like(["12", "13"])
+  foam.pop(2)
+  expect foam.take_shreds().count(shred => shred.place.y == 10) == 10
+}

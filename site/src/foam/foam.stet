@@ -276,8 +276,9 @@ fn Foam.hand_over(edit self, from: BubbleId, to: Id) {
 fn Foam.shred_walls(edit self, bubble: BubbleId, facing: BubbleId? = none) {
   for y in 0..@sheet.height {
     for x in 0..@sheet.width {
-      wall = Pair.at(@sheet, x, y) else continue
-      if not (wall.has(bubble) and wall.has(facing else bubble)) { continue }
+      is_torn = Pair.both_at(@sheet, x, y)
+        .any(found => found is some(wall) and wall.has(bubble) and wall.has(facing else bubble))
+      if not is_torn { continue }
       place = vec2(F32(x), F32(y))
       outward = (place - @survey.bodies[bubble].middle()).normalize_or_zero()
       @shreds.push(Shred { place, outward, dye: @dyes[bubble] })

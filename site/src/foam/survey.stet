@@ -12,10 +12,16 @@ pub fn Pair.between(a: Id, b: Id) -> Pair? {
 
 pub fn Pair.has(self, id: Id) -> Bool { id == @low or id == @high }
 
-// The wall that runs along the left or the top of a cell.
-pub fn Pair.at(sheet: Sheet, x: Int, y: Int) -> Pair? {
+// The walls that run along the left and the top of a cell.
+pub fn Pair.both_at(sheet: Sheet, x: Int, y: Int) -> [Pair?; 2] {
   here = owner(sheet, x, y)
-  Pair.between(here, owner(sheet, x - 1, y)) else Pair.between(here, owner(sheet, x, y - 1))
+  [Pair.between(here, owner(sheet, x - 1, y)), Pair.between(here, owner(sheet, x, y - 1))]
+}
+
+// One of those, for when either will do.
+pub fn Pair.at(sheet: Sheet, x: Int, y: Int) -> Pair? {
+  [left, top] = Pair.both_at(sheet, x, y)
+  left else top
 }
 
 // A place where three walls meet.
