@@ -422,6 +422,13 @@ test "the page starts playing unless motion is reduced" with test_tabs {
   expect tab.is_visible("Play")
 }
 
+test "a key that's held down only pauses once" with test_tabs {
+  tab = open_tab("/")
+  tab.key_down("k")
+  tab.key_repeat("k")
+  expect tab.is_visible("Play")
+}
+
 test "a browser with no GPU is told what it needs" with test_tabs {
   expect open_tab("/").is_visible("This page needs WebGPU.")
 }
