@@ -364,6 +364,21 @@ test "the foam holds still until it's played, and a new foam is different" with 
   expect places.map(place => scene.color(place)) != before
 }
 
+test "holding down the key for a new foam, a tool or a tint does no more than pressing it"
+    with test_tabs {
+  set_time_limit(8m)
+  scene = open_paused()
+  for key in ["n", "p", "w", "b", "2", "3", "1"] {
+    scene.tab.key_down(key)
+    _ = scene.figures()
+    before = scene.tab.screen()
+    scene.tab.key_repeat(key)
+    scene.tab.key_up(key)
+    _ = scene.figures()
+    expect scene.tab.screen() == before
+  }
+}
+
 test "the foam is as it was when a lost GPU comes back" with test_tabs {
   set_time_limit(8m)
   scene = open_paused()
