@@ -30,7 +30,7 @@ pub table hint(chosen: Tool) -> Str {
 }
 
 pub fn press_key(event: KeyEvent) {
-  if @listener.press(event, @commands) is some(choice) { choose(choice) }
+  if @listener.press(event, @commands) is some(choice) and not event.repeat { choose(choice) }
 }
 
 fn choose(choice: Choice) {
