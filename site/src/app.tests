@@ -119,6 +119,12 @@ fn Scene.hues(self, bubbles: [Look]) -> List<Str> {
 
 fn Scene.is_dark(self, place: Vec2) -> Bool { brightness(@color(place)) < 55 }
 
+// A wall runs along the top or the left of the cell whose corner is nearest to this place.
+fn Scene.is_on_seam(self, place: Vec2) -> Bool {
+  (x, y) = (place.x.round().to_int_clamped(), place.y.round().to_int_clamped())
+  @first.wetness[y * @first.width + x] > 0
+}
+
 fn Scene.large_bubbles(self) -> List<Look> { @first.bubbles.filter(bubble => bubble.radius > 6) }
 
 fn Scene.bubble_dyed(self, dye: Vec2) -> Look {
@@ -205,7 +211,8 @@ test "a pale seam runs round a bubble, and drops shine on the seams" with test_t
   heights = List.filled_by(14, k => bubble.radius - 1 + F32(k) * 0.25)
   expect heights.any(height => paleness(scene.color(bubble.center - vec2(0, height))) > 130)
 
-  beads = scene.first.beads.filter(bead => bead.size == 1)
+  // A seam can move out from under a drop, which isn't drawn until it has caught up.
+  beads = scene.first.beads.filter(bead => bead.size == 1 and scene.is_on_seam(bead.place))
   expect not beads.is_empty() and beads.all(bead => paleness(scene.color(bead.place)) > 215)
 }
 
