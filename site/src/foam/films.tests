@@ -1,13 +1,16 @@
+import ./ids { id_count }
 import ./sketches { sketch }
 
-fn bricks() -> Survey { Survey.of(sketch(["1122", "3444", "5566", "7888"])) }
+fn bricks(shift: Int = 0) -> Survey {
+  Survey.of(sketch(["1122", "3444", "5566", "7888"], shift: shift))
+}
 
 const top = Pair { low: 1, high: 2 }
 const middle = Pair { low: 3, high: 4 }
 const bottom = Pair { low: 7, high: 8 }
 
-fn drained(steps: Int) -> Films {
-  survey = bricks()
+fn drained(steps: Int, shift: Int = 0) -> Films {
+  survey = bricks(shift: shift)
   var films = Films()
   films.follow(survey)
   for _ in 0..steps { films.drain(survey.corners, 40) }
@@ -57,4 +60,9 @@ test "however wet its neighbors are, a wall only drains a little in a step" (
   for pair, film in before.walls {
     expect film.thickness - thickness(after, pair) < soaked / 100
   }
+}
+
+test "walls drain alike, whichever ids their bubbles have" {
+  expected = drained(20).walls.values()
+  for shift in 0..id_count - 8 { expect drained(20, shift: shift).walls.values() == expected }
 }

@@ -42,6 +42,23 @@ test "air crosses a wall either way, and a wall that's twice as long passes twic
   expect 221 <= foam.air.amounts[short_side] - 100 * cell_area <= 225
 }
 
+type Surplus = Int where 0 <= it <= 30
+
+// This watches a whole step from outside, so it also covers ways to move air that no claim names.
+test "over a step, the tightest bubble gains no air and the roomiest loses none" (
+  surpluses: [Surplus; 6],
+) {
+  var foam = foam_like(["112233", "445566"])
+  for index, surplus in surpluses { foam.air.blow(u16(index + 1), surplus * cell_area) }
+  for _ in 0..10 {
+    before = copy foam.air
+    hold(edit foam, 1)
+    ranked = foam.bubbles().sorted_by(id => F64(before.amounts[id]) / F64(foam.sheet.area(id)))
+    expect foam.air.amounts[ranked[0]] >= before.amounts[ranked[0]]
+    expect foam.air.amounts[ranked[5]] <= before.amounts[ranked[5]]
+  }
+}
+
 test "two bubbles trade no air in the step in which they part" {
   var foam = foam_like(["102"])
   for x in 10..20 { foam.sheet.set(Spot { x, y: 5 }, Cell.whole(1)) }

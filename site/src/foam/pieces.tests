@@ -1,3 +1,4 @@
+import ./ids { bubble_ids }
 import ./sketches { sketch }
 
 test "a bent bubble is one piece, and the open air can be in several" {
@@ -30,4 +31,11 @@ test "a stray is one whole part of a bubble that has several" (blocks: [Digit; 1
   (some(piece), some(stray)) = (found, first_stray) else return
   expect piece.spots.all(spot => parts[spot.y / 10 * 4 + spot.x / 10] == stray)
   expect Set.of(piece.spots).size == 100 * parts.count(part => part == stray)
+}
+
+test "a stray is found, whichever id its bubble has" {
+  for bubble in bubble_ids {
+    found = find_stray(sketch(["101", "100"], scale: 4, shift: bubble - 1))
+    expect found?.bubble == bubble and found?.spots.size == 16
+  }
 }
