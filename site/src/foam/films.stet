@@ -46,8 +46,7 @@ pub fn Films.follow(edit self, survey: Survey) {
   @walls = walls
 }
 
-// A new wall is drawn out of the ones that it meets, so it's as wet as they are, unless they're
-// dry.
+// A new wall is drawn out of the ones that it meets, so it's at least as wet as they are.
 fn Films.first_thickness(self, pair: Pair, corners: [Corner]) -> Thickness {
   var met = List<Thickness>()
   for corner in corners {

@@ -95,7 +95,7 @@ pub fn Foam.step(edit self, edit rng: Rng) {
   claim never uses Foam.leak except [Foam.trade, Foam.settle_if_vanished, Foam.split_off]
 
   // It ends with a film on each wall in the sheet, and nowhere else.
-  claim every wall: Pair { @films.walls.has(wall) == is_wall(@sheet, wall) }
+  claim has_true_walls(self)
 
   // Left alone, the foam never gains air.
   claim @air.blown == old @air.blown and @air.escaped >= old @air.escaped
@@ -108,6 +108,7 @@ fn Foam.age(edit self, edit rng: Rng) {
   // However bubbles move, trade, vanish and split, they hold the same air between them.
   claim keeps_total(old @air, @air)
   claim stays_closed(old @sheet, @sheet)
+  claim has_true_walls(self)
 
   // No bubble that has vanished is overlooked.
   claim every bubble in bubble_ids { Foam.settle_if_vanished(_, bubble) called }
@@ -158,6 +159,7 @@ fn Foam.settle_if_vanished(edit self, bubble: BubbleId) {
     @air.amounts[bubble] == 0
   }
 
+  // The sheet says which bubble that is.
   claim before Foam.leak(_, from, to) {
     from == bubble and last Sheet.heir_of(_, from) returned heir and heir == to
   }
@@ -267,6 +269,8 @@ fn Foam.merge(edit self, from: BubbleId, into: BubbleId) {
 }
 
 fn Foam.hand_over(edit self, from: BubbleId, to: Id) {
+  claim has_true_walls(self)
+
   @sheet.hand_over(from, to)
   @films.pass_on(from, to)
   @resurvey()
@@ -294,6 +298,10 @@ fn Foam.stain(edit self, bubble: BubbleId, dye: Dye, amount: Int) {
 fn Foam.resurvey(edit self) {
   @survey = Survey.of(@sheet)
   @films.follow(@survey)
+}
+
+spec fn has_true_walls(foam: Foam) -> Bool {
+  every wall: Pair { foam.films.walls.has(wall) == is_wall(foam.sheet, wall) }
 }
 
 // If `from` lost air, then it was the tighter of the two, and `to` hasn't become tighter than it.
