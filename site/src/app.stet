@@ -5,7 +5,7 @@ import ./controls { Toolbar }
 import ./readout { Figures, Legend }
 import ./stage { Stage }
 
-const config = site.Config { wasm: ["site/src/world"] }
+const config = site.Config { wasm: ["site/src/history"] }
 
 view Page() {
   <main class="dark" on.keydown={controls.press_key(event)}>

@@ -15,8 +15,15 @@ const shortest_puff = 7
 pub type Tool = blow | pop | wet
 
 // A pointer that's held down. Its place is in cells, and may be outside the frame. `is_new` is true
-// for the first step of a press.
-pub data Touch { tool: Tool, place: Vec2, is_new: Bool = false }
+// for the first step of a press that the foam feels. If it missed the start, `came_from` is where
+// the pointer was just before.
+pub data Touch { tool: Tool, place: Vec2, is_new: Bool = false, came_from: Vec2? = none }
+
+// Whether a new press uses its tool inside the frame. The pin may only be passing through.
+pub fn Touch.reaches(self, sheet: Sheet) -> Bool {
+  sheet.contains(@place)
+    or (@tool == :pop and path(@came_from, @place).any(place => sheet.contains(place)))
+}
 
 data Puff { bubble: Handle, start: Vec2, steps: Size = 0 }
 
@@ -36,7 +43,7 @@ pub fn Hand.press(edit self, touch: Touch, edit foam: Foam, edit rng: Rng) {
   claim before Films.wet(_, _, change) { change > 0 }
 
   is_inside = foam.sheet.contains(touch.place)
-  if touch.is_new { @last_place = none }
+  if touch.is_new { @last_place = touch.came_from }
   if touch.is_new or not is_inside { @puff = none }
 
   match touch.tool {
@@ -76,12 +83,16 @@ fn Hand.next_puff(edit self, place: Vec2, edit foam: Foam, edit rng: Rng) -> Puf
 // A quick stroke crosses several bubbles in one step, and pops them all, even on its way out of the
 // frame. A pin that's held still spares the bubbles that close in on it.
 fn pop_along(from: Vec2?, to: Vec2, edit foam: Foam) {
-  count = if from is some(start) { (to - start).length().ceil().to_int_clamped() } else { 1 }
-  for index in 0..count {
-    place = to.mix(from else to, F32(index) / F32(count))
+  for place in path(from, to) {
     if not foam.sheet.contains(place) { continue }
     if BubbleId.of(foam.sheet.owner_near(place)) is some(bubble) { foam.pop(bubble) }
   }
+}
+
+// Places that are a cell apart at most, from the end of a stroke back toward its start.
+fn path(from: Vec2?, to: Vec2) -> List<Vec2> {
+  count = if from is some(start) { (to - start).length().ceil().to_int_clamped() } else { 1 }
+  List.filled_by(count, index => to.mix(from else to, F32(index) / F32(count)))
 }
 
 fn wet(place: Vec2, edit foam: Foam) {

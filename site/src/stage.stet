@@ -8,7 +8,8 @@ import ./controls
 import ./draw/painter { Picture }
 import ./framing
 import ./hand { Touch }
-import ./world { World }
+import ./history { History }
+import ./world
 
 const step_ms = 1000.0 / world.steps_per_second
 
@@ -98,7 +99,7 @@ task play {
 
 // `picture` is none whenever it has to be made again.
 type Show {
-  world: World,
+  history: History,
   sheet_size: Vec2,
   picture: Picture? = none,
   unspent_ms: F64 = step_ms / 4.0,
@@ -106,8 +107,8 @@ type Show {
 }
 
 fn Show.new(aspect: F32) -> Show {
-  started = world.start(controls.seed, aspect)
-  Show { sheet_size: world.look_at(started).size(), world: started }
+  started = history.start(controls.seed, aspect)
+  Show { sheet_size: history.look_at(started).size(), history: started }
 }
 
 // Steps are all the same length. A slow device takes two at most, and so sees a slower foam. While
@@ -116,23 +117,21 @@ fn Show.advance(edit self, elapsed_ms: F64) {
   @unspent_ms = min(@unspent_ms + elapsed_ms, 2.25 * step_ms)
   while @unspent_ms >= step_ms {
     @unspent_ms -= step_ms
-    touch = next_touch(@sheet_size)
-    if controls.is_paused and touch is none { continue }
-    world.step(edit @world, touch)
-    @picture = none
+    is_felt = history.step(edit @history, next_touch(@sheet_size), controls.is_paused)
+    if is_felt or not controls.is_paused { @picture = none }
   }
 }
 
 fn Show.report(edit self, now: F64) {
   if now < @next_census { return }
-  publish(world.take_census(@world))
+  publish(history.take_census(@history))
   @next_census = now + census_ms
 }
 
 fn publish(counted: Census) { @latest_census = counted }
 
 fn Show.draw(edit self, canvas: HTMLCanvasElement) {
-  picture = @picture.take() else Picture.of(world.look_at(@world))
+  picture = @picture.take() else Picture.of(history.look_at(@history))
   graphics.resize_to_display(canvas, most_pixels)
   picture.paint(canvas, controls.tint)
   @picture = picture

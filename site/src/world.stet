@@ -1,13 +1,10 @@
-// Everything that moves. This runs as Wasm, and the page only sees snapshots of it.
+// Everything that moves, at one moment. Its next moment depends only on this one and the pointer.
 import random { Rng }
 import shading { sin, sqrt, vec2 }
 import ./blower { Blower, Breath }
 import ./census { Census }
 import ./drops { Drop }
-import ./foam/air { Air }
-import ./foam/films { Film, Films }
 import ./foam/foam { Foam }
-import ./foam/sheet { Sheet }
 import ./framing
 import ./hand { Hand, Tool, Touch }
 import ./looks { Look }
@@ -19,7 +16,7 @@ pub const steps_per_second = 60
 // The frame takes the canvas's shape, but the picture always covers about this many cells.
 const picture_area: F32 = 48_000
 
-pub unique type World {
+pub type World {
   foam: Foam,
   blower: Blower,
   hand: Hand = Hand(),
@@ -30,22 +27,8 @@ pub unique type World {
   steps: Size = 0,
 }
 
-// The foam's claims are about these few functions, so nothing in the world may go around them.
-claim never uses Sheet.put except [Foam.step, Foam.pop, Foam.start_bubble]
-claim never uses Foam.pop except [Foam.step, Hand.press]
-claim never uses Hand.press except [step]
-claim never uses Air.blow except [Foam.start_bubble, Foam.inflate]
-claim never uses Air.release except [Foam.step, Foam.pop]
-claim never uses Air.merge except [Foam.step]
-claim never uses Air.leak except [Foam.step]
-claim never uses Film.wet except [Foam.step, drops.step, Hand.press]
-claim never uses Films.pass_on except [Foam.step, Foam.pop]
-claim never uses Sheet.new except [start]
-claim never uses Air.new except [start]
-claim never uses Films.new except [start]
-
 // `aspect` is the canvas's width over its height.
-export fn start(seed: u32, aspect: F32) -> World {
+pub fn start(seed: u32, aspect: F32) -> World {
   height = sqrt(picture_area / aspect.clamp(0.5, 3.5))
   size = vec2(picture_area / height, height) - framing.surround
   foam = Foam(size.x.to_int_clamped(8, 1024), size.y.to_int_clamped(8, 1024))
@@ -56,7 +39,7 @@ export fn start(seed: u32, aspect: F32) -> World {
   world
 }
 
-export fn step(edit world: World, touch: Touch?) {
+pub fn step(edit world: World, touch: Touch?) {
   // Only the pointer can pop a bubble whose walls are sound, and only with the pin.
   claim Foam.burst called
     or touch?.tool == Tool.pop
@@ -75,7 +58,7 @@ export fn step(edit world: World, touch: Touch?) {
   world.steps += 1
 }
 
-export fn look_at(world: World) -> Snapshot {
+pub fn look_at(world: World) -> Snapshot {
   // The shaders' clock starts again every six hours, before an F32 gets too coarse for it.
   time = F32(world.steps % (6 * 3600 * steps_per_second)) / steps_per_second
   Snapshot {
@@ -91,7 +74,9 @@ export fn look_at(world: World) -> Snapshot {
   }
 }
 
-export fn take_census(world: World) -> Census { Census.of(world.foam) }
+pub fn take_census(world: World) -> Census { Census.of(world.foam) }
+
+pub fn World.is_reached_by(self, touch: Touch) -> Bool { touch.reaches(@foam.sheet) }
 
 // Blows a heap of suds, with a few bubbles still falling on it, so that the frame is never bare.
 fn World.lather(edit self) {

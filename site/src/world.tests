@@ -10,10 +10,26 @@ test "a world starts partly full, in a frame of the window's shape" {
   expect 0.25 < foam.fullness() < 0.6
 }
 
-fn small_world(width: Span, height: Span) -> World {
+pub fn small_world(width: Span, height: Span) -> World {
   var rng = random.new(1)
   blower = Blower(edit rng)
   World { foam: Foam(width, height), blower, rng }
+}
+
+// All of a world, in a form that can be compared.
+pub type Likeness {
+  foam: Foam,
+  blower: Blower,
+  hand: Hand,
+  drops: List<Drop>,
+  seen: Snapshot,
+  luck: u64,
+}
+
+pub fn likeness(world: World) -> Likeness {
+  World { foam, blower, hand, drops, .. } = world
+  var rng = copy world.rng
+  Likeness { foam, blower, hand, drops, seen: look_at(world), luck: rng.next() }
 }
 
 // The deadline is the world's age in seconds.

@@ -1,0 +1,159 @@
+import shading { Vec2, vec2 }
+import ./hand { Tool }
+import ./world { Likeness, likeness, small_world }
+
+const second = steps_per_second
+
+fn small_history() -> History { History(small_world(32, 32)) }
+
+fn play(edit history: History, steps: Int) {
+  for _ in 0..steps { _ = step(edit history, none, false) }
+}
+
+fn tap(edit history: History, tool: Tool, place: Vec2, is_paused: Bool = false) -> Bool {
+  step(edit history, Touch { tool, place, is_new: true }, is_paused)
+}
+
+fn seen(history: History) -> Likeness { likeness(history.showing()) }
+
+fn span(history: History) -> (Int, Int, Int) {
+  Timeline { start, shown, newest, .. } = timeline_of(history)
+  (start, shown, newest)
+}
+
+// The frame is full by 0:03, and a bubble is popped half a second later.
+fn popped_once() -> History {
+  var history = small_history()
+  play(edit history, 3 * second + 30)
+  expect take_census(history).escaped == 0
+  expect tap(edit history, :pop, vec2(16, 16))
+  play(edit history, 89)
+  expect take_census(history).escaped > 0 and span(history) == (0, 5 * second, 5 * second)
+  history
+}
+
+test "going back undoes a pop, and playing on pops it again and then carries on live" {
+  var history = popped_once()
+  first_time = seen(history)
+  go_to(edit history, 3 * second)
+  expect take_census(history).escaped == 0
+  play(edit history, 2 * second)
+  expect seen(history) == first_time
+  play(edit history, 1)
+  expect span(history) == (0, 301, 301)
+}
+
+test "a tool inside the frame at an earlier moment discards everything later" {
+  var history = popped_once()
+  go_to(edit history, 3 * second)
+  expect tap(edit history, :wet, vec2(16, 16), is_paused: each(false, true))
+  expect span(history) == (0, 181, 181)
+  play(edit history, 119)
+  expect take_census(history).escaped == 0
+  go_to(edit history, 4 * second)
+  expect take_census(history).escaped == 0
+}
+
+test "a tap outside the frame at an earlier moment changes nothing" {
+  var history = popped_once()
+  (last, is_paused) = (seen(history), each(false, true))
+  go_to(edit history, 3 * second)
+  expect not tap(
+    edit history,
+    each(Tool.all),
+    each(vec2(-1, 16), vec2(16, 33)),
+    is_paused: is_paused,
+  )
+  expect span(history) == (0, if is_paused { 180 } else { 181 }, 300)
+  play(edit history, 300 - history.shown)
+  expect seen(history) == last
+}
+
+test "a stroke from outside the frame changes the past when it arrives, along its own path" {
+  var history = popped_once()
+  go_to(edit history, 4 * second)
+  (outside, end) = (vec2(-5, 28), each(vec2(6, 28), vec2(40, 28)))
+
+  // The pin was last at the middle of the frame, which this stroke mustn't start from.
+  stroke = Touch { tool: :pop, place: end, is_new: true, came_from: outside }
+  expected = after(history.showing(), stroke)
+  escaped = take_census(history).escaped
+  expect not tap(edit history, :pop, outside, is_paused: true)
+  expect step(edit history, Touch { tool: :pop, place: end }, true)
+  expect seen(history) == likeness(expected) and take_census(history).escaped > escaped
+  expect span(history) == (0, 241, 241)
+}
+
+test "only the pin counts as used when it jumps right across the frame" {
+  var history = popped_once()
+  go_to(edit history, second)
+  tool = each(Tool.blow, Tool.wet)
+  expect not tap(edit history, tool, vec2(-5, 28), is_paused: true)
+  expect not step(edit history, Touch { tool, place: vec2(40, 28) }, true)
+  expect span(history) == (0, 60, 300)
+}
+
+test "it keeps five minutes, and what has dropped off stays gone when the past is changed" {
+  set_time_limit(4m)
+  var history = History(small_world(12, 12))
+  play(edit history, 5 * 60 * second + 59)
+  expect span(history) == (0, 18_059, 18_059)
+  play(edit history, 1)
+  expect span(history) == (60, 18_060, 18_060)
+  play(edit history, 59 * second)
+  at_six = seen(history)
+  play(edit history, 60 * second)
+  expect span(history) == (7200, 25_200, 25_200)
+  expect (history.saved.size, history.touches.size) == (301, 18_000)
+
+  go_to(edit history, 6 * 60 * second)
+  expect seen(history) == at_six
+  go_to(edit history, 0)
+  expect tap(edit history, :wet, vec2(6, 6))
+  expect span(history) == (7200, 7201, 7201)
+}
+
+// The places run a little way outside the frame.
+type Coordinate = Int where -3 <= it <= 22
+type Count = Int where 1 <= it <= 70
+type Percent = Int where 0 <= it <= 100
+type Act = play(Count) | go(Percent) | tap(Tool, Coordinate, Coordinate, is_paused: Bool)
+
+// The model keeps every moment whole, and never lives one twice.
+test "it always shows the moment that a list of all the moments would" (acts: [Act; 12]) {
+  set_time_limit(4m)
+  var history = History(small_world(20, 20)), moments: List<World> = [small_world(20, 20)], now = 0
+  for act in acts {
+    match act {
+      :play(steps) => {
+        play(edit history, steps)
+        now += steps
+        while moments.size <= now { moments.push(after(moments[moments.size - 1], none)) }
+      }
+      :go(percent) => {
+        now = (moments.size - 1) * percent / 100
+        go_to(edit history, now)
+      }
+      :tap(tool, x, y, is_paused) => {
+        place = vec2(F32(x), F32(y))
+        _ = tap(edit history, tool, place, is_paused: is_paused)
+        if now == moments.size - 1 or (0 <= x < 20 and 0 <= y < 20) {
+          moments.truncate(now + 1)
+          moments.push(after(moments[now], Touch { tool, place, is_new: true }))
+          now += 1
+        } else if not is_paused {
+          now += 1
+        }
+      }
+    }
+
+    expect span(history) == (0, now, moments.size - 1)
+    expect seen(history) == likeness(moments[now])
+  }
+}
+
+fn after(take before: World, touch: Touch?) -> World {
+  var next = before
+  world.step(edit next, touch)
+  next
+}
