@@ -37,7 +37,45 @@ hgroup p { margin: 0; font-size: 0.8rem; white-space: nowrap; }
 .stage canvas { position: absolute; inset: 0; width: 100%; height: 100%; touch-action: none; cursor: crosshair; }
 .stage p { position: relative; padding: 0.5rem 1rem; }
 
-footer { display: flex; flex-wrap: wrap; justify-content: center; gap: 0.4rem 1rem; padding: 0.3rem 0.5rem 0.7rem; }
+/* This lies over the trough, so that the frame doesn't move when it appears. */
+.notice { position: absolute; bottom: 0.4rem; pointer-events: none; }
+.notice span { display: block; padding: 0.05rem 0.5rem; border-radius: 1rem; background: #ecd3a2; color: #0a0f1a; font-size: 0.8rem; }
+
+footer { display: flex; flex-wrap: wrap; justify-content: center; gap: 0.4rem 1rem; padding: 0 0.5rem 0.7rem; }
+
+/* The slider fills the whole strip, ages and all, which makes it an easy target for a finger. */
+.timeline { --thumb: 1rem; position: relative; flex: 0 0 100%; height: 2.25rem; margin-bottom: -0.2rem; }
+.timeline::before { content: ""; position: absolute; inset: calc(0.7rem - 2px) calc(var(--thumb) / 2) auto; height: 4px; border-radius: 2px; background: #5d5340; }
+.timeline input {
+  appearance: none;
+  position: absolute;
+  inset: 0;
+  width: 100%;
+  height: 100%;
+  margin: 0;
+  padding: 0 0 0.85rem;
+  background: none;
+  accent-color: #ecd3a2;
+  touch-action: none;
+  cursor: pointer;
+}
+.timeline input::-webkit-slider-runnable-track { height: auto; background: none; }
+.timeline input::-moz-range-track { background: none; }
+.timeline input::-webkit-slider-thumb { appearance: none; width: var(--thumb); height: var(--thumb); margin: 0; border: 0; border-radius: 50%; background: #ecd3a2; }
+.timeline input::-moz-range-thumb { width: var(--thumb); height: var(--thumb); border: 0; border-radius: 50%; background: #ecd3a2; }
+.timeline p {
+  position: absolute;
+  inset: auto calc(var(--thumb) / 2) 0;
+  display: flex;
+  justify-content: space-between;
+  margin: 0;
+  font-size: 0.72rem;
+  line-height: 1rem;
+  font-variant-numeric: tabular-nums;
+  color: var(--muted-foreground);
+  pointer-events: none;
+}
+.timeline [role=timer] { font-size: 0.85rem; color: #ecd3a2; }
 
 @media (max-width: 1040px) {
   header { grid-template: 3rem 2.5rem / 1fr auto; }
@@ -52,10 +90,17 @@ footer { display: flex; flex-wrap: wrap; justify-content: center; gap: 0.4rem 1r
   .figures { gap: 0; }
 }
 
+/* On a phone, the buttons with words lose their icons, so that two groups fit in a row. */
+@media (max-width: 760px), (max-height: 480px) {
+  footer .segmented button { flex: none; min-width: 2.1rem; padding-inline: 0.4rem; font-size: 0.82rem; }
+  .segmented:not(.playback) svg { display: none; }
+}
+
 /* The hint needs two lines on a narrow phone. */
 @media (max-width: 420px) {
   header { grid-template-rows: 4rem 2.5rem 2.5rem; padding-inline: 0.75rem; }
   hgroup { align-self: start; }
+  .notice span { padding-block: 0; font-size: 0.68rem; }
   hgroup p { line-height: 1.25; white-space: normal; }
 }
 

@@ -8,8 +8,8 @@ import ./looks { Look }
 import ./snapshot { Snapshot }
 import ./world
 
-data Scene { tab: BrowserTab, canvas_size: Vec2, first: Snapshot }
-data Totals { bubbles: Int, held: Int, escaped: Int, blown: Int }
+pub data Scene { tab: BrowserTab, canvas_size: Vec2, first: Snapshot }
+pub data Totals { bubbles: Int, held: Int, escaped: Int, blown: Int }
 
 // A tab's clock counts whole milliseconds, so waits of a single step would drift.
 const three_steps = 50ms
@@ -19,8 +19,9 @@ const green = direction(2.6)
 const blue = direction(4.4)
 
 // With reduced motion, the page starts paused.
-fn open_paused(width: Int = 1060, height: Int = 500) -> Scene {
+pub fn open_paused(width: Int = 1060, height: Int = 534, has_touch_screen: Bool = false) -> Scene {
   tab = open_blank_tab()
+  if has_touch_screen { tab.add_touch_screen() }
   tab.add_gpu()
   tab.set_reduced_motion(true)
   tab.resize(width, height)
@@ -32,39 +33,39 @@ fn open_paused(width: Int = 1060, height: Int = 500) -> Scene {
 }
 
 // Drawing is slow in a test, so it's only on for the frames that are looked at.
-fn redraw(tab: BrowserTab) {
+pub fn redraw(tab: BrowserTab) {
   tab.set_gpu_drawing(true)
   wait(34ms)
 }
 
-fn run_for(tab: BrowserTab, time: Duration) {
+pub fn run_for(tab: BrowserTab, time: Duration) {
   tab.set_gpu_drawing(false)
   wait(time)
   redraw(tab)
 }
 
-fn Scene.pixel(self, place: Vec2) -> (F64, F64) {
+pub fn Scene.pixel(self, place: Vec2) -> (F64, F64) {
   camera = framing.camera(@first.size(), @canvas_size)
   pixel = (place - camera.top_left) / camera.size * @canvas_size
   (F64(pixel.x), F64(pixel.y))
 }
 
-fn Scene.color(self, place: Vec2) -> TestColor {
+pub fn Scene.color(self, place: Vec2) -> TestColor {
   (x, y) = @pixel(place)
   @tab.color_at(css("canvas"), x, y)
 }
 
-fn Scene.point_at(self, place: Vec2) {
+pub fn Scene.point_at(self, place: Vec2) {
   (x, y) = @pixel(place)
   @tab.point_at(css("canvas"), x, y)
 }
 
-fn Scene.press(self, place: Vec2) {
+pub fn Scene.press(self, place: Vec2) {
   @point_at(place)
   @tab.pointer_down()
 }
 
-fn Scene.tap(self, place: Vec2) {
+pub fn Scene.tap(self, place: Vec2) {
   @press(place)
   @tab.pointer_up()
   redraw(@tab)
@@ -85,7 +86,7 @@ fn Scene.drag(self, places: [Vec2]) {
 fn thrice_each(places: [Vec2]) -> List<Vec2> { places.flat_map(place => List.filled(3, place)) }
 
 // The world as the page should have it after one press, which is at each place for a step.
-fn Scene.twin_after(self, tool: Tool, places: [Vec2]) -> world.World {
+pub fn Scene.twin_after(self, tool: Tool, places: [Vec2]) -> world.World {
   var twin = world.start(1, @canvas_size.x / @canvas_size.y)
   for index, place in places {
     world.step(edit twin, Touch { tool, place, is_new: index == 0 })
@@ -95,7 +96,7 @@ fn Scene.twin_after(self, tool: Tool, places: [Vec2]) -> world.World {
 }
 
 // The page's figures, once they've caught up with the world.
-fn Scene.figures(self) -> Totals {
+pub fn Scene.figures(self) -> Totals {
   @tab.set_gpu_drawing(false)
   wait(300ms)
   numbers = @tab.texts(css("dd")).filter_map(text => text.replace(",", "").to_int())
@@ -103,7 +104,7 @@ fn Scene.figures(self) -> Totals {
   Totals { bubbles, held, escaped, blown }
 }
 
-fn Totals.of(twin: world.World) -> Totals {
+pub fn Totals.of(twin: world.World) -> Totals {
   counted = world.take_census(twin)
   Totals {
     bubbles: counted.bubbles(),
@@ -136,7 +137,7 @@ fn Scene.highest_bubble(self) -> Look {
 }
 
 // A place in the open air, well clear of every bubble.
-fn Scene.clearing(self) -> Vec2 {
+pub fn Scene.clearing(self) -> Vec2 {
   places = List.filled_by(20, index => vec2(30 + F32(index) * 12, 25))
   places.first_where(
     place => @first.bubbles.all(bubble => (bubble.center - place).length() > bubble.radius + 20)
@@ -330,6 +331,44 @@ test "the latest finger goes on when another lifts, and stops when the touch is 
   expect scene.figures() == Totals.of(scene.twin_after(:blow, List.filled(6, place)))
 }
 
+test "no tap is lost at any speed, even if several come between two frames" with test_tabs {
+  set_time_limit(8m)
+  scene = open_paused()
+  scene.tab.set_gpu_drawing(false)
+  scene.tab.click("Pop")
+  var twin = scene.twin_after(:pop, [])
+  for row, speed in ["Quarter speed", "Normal speed", "Four times speed"] {
+    scene.tab.click(speed)
+    for column in 0..3 {
+      place = vec2(40.5 + F32(column) * 90 + F32(row) * 30, scene.first.size().y - 20.5)
+      scene.press(place)
+      scene.tab.pointer_up()
+      world.step(edit twin, Touch { tool: :pop, place, is_new: true })
+    }
+
+    expect scene.figures() == Totals.of(twin)
+  }
+}
+
+test "the keys choose a speed, which sets how many steps the same foam takes" with test_tabs {
+  set_time_limit(8m)
+  scene = open_paused()
+  scene.tab.set_gpu_drawing(false)
+  expect scene.tab.attribute("Normal speed", "aria-pressed") == "true"
+  var twin = scene.twin_after(:pop, [])
+  for (key, label, steps) in [
+    ("s", "Quarter speed", 3), ("f", "Four times speed", 48), ("d", "Normal speed", 12),
+  ] {
+    scene.tab.press(key)
+    expect scene.tab.attribute(label, "aria-pressed") == "true"
+    scene.tab.press("k")
+    wait(200ms)
+    scene.tab.press("k")
+    for _ in 0..steps { world.step(edit twin, none) }
+    expect scene.figures() == Totals.of(twin)
+  }
+}
+
 test "a popped bubble leaves a ring of mist" with test_tabs {
   set_time_limit(8m)
   scene = open_paused()
@@ -427,8 +466,8 @@ test "nothing is cut off or overlaps in a tall, narrow window, and the frame hol
       tab.click(tint)
       expect tab.bounding_box(css("canvas")) == canvas
       expect not tab.overflows_horizontally(css("html, hgroup, .figures, .legend, footer"))
-      boxes = tab.bounding_boxes(css("h1, hgroup p, .figures div, .legend, canvas, button"))
-      expect boxes.size == 16
+      boxes = tab.bounding_boxes(css("h1, hgroup p, .figures div, .legend, canvas, input, button"))
+      expect boxes.size == 20
       for index, box in boxes {
         expect box.x >= 0.0 and box.x + box.width <= F64(width)
         expect box.y >= 0.0 and box.y + box.height <= 800.0

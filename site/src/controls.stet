@@ -3,12 +3,21 @@ import icons { Drawing, Icon }
 import widgets/shortcuts { Command, Listener }
 import ./hand { Tool }
 import ./looks { Tint }
+import ./pace { Speed }
+import ./playback
+import ./scrubber { Scrubber }
 
-type Choice = use_tool(Tool) | tint_by(Tint) | toggle_pause | start_over
+type Choice =
+  | use_tool(Tool)
+  | tint_by(Tint)
+  | run_at(Speed)
+  | toggle_pause
+  | go_back
+  | go_on
+  | start_over
 
 pub var tool = Tool.blow
 pub var tint = Tint.dye
-pub var is_paused = Window.matches_media("(prefers-reduced-motion: reduce)")
 pub var seed: u32 = 1
 var listener = Listener()
 
@@ -19,7 +28,16 @@ live commands: List<Command<Choice>> = [
   Command { id: :tint_by(:dye), label: "Dye", keys: "1" },
   Command { id: :tint_by(:sides), label: "Sides", keys: "2" },
   Command { id: :tint_by(:pressure), label: "Pressure", keys: "3" },
-  Command { id: :toggle_pause, label: if @is_paused { "Play" } else { "Pause" }, keys: "k" },
+  Command { id: :run_at(:quarter), label: "Quarter speed", keys: "s" },
+  Command { id: :run_at(:normal), label: "Normal speed", keys: "d" },
+  Command { id: :run_at(:four_times), label: "Four times speed", keys: "f" },
+  Command {
+    id: :toggle_pause,
+    label: if playback.is_paused { "Play" } else { "Pause" },
+    keys: "k",
+  },
+  Command { id: :go_back, label: "Earlier", keys: "left" },
+  Command { id: :go_on, label: "Later", keys: "right" },
   Command { id: :start_over, label: "New foam", keys: "n" },
 ]
 
@@ -30,20 +48,28 @@ pub table hint(chosen: Tool) -> Str {
 }
 
 pub fn press_key(event: KeyEvent) {
-  if @listener.press(event, @commands) is some(choice) and not event.repeat { choose(choice) }
+  choice = @listener.press(event, @commands) else return
+  if not event.repeat or choice is :go_back | :go_on { choose(choice) }
 }
 
 fn choose(choice: Choice) {
   match choice {
     :use_tool(chosen) => @tool = chosen
     :tint_by(chosen) => @tint = chosen
-    :toggle_pause => @is_paused = not @is_paused
-    :start_over => @seed = u32(Random.below(1 << 32))
+    :run_at(speed) => playback.choose_speed(speed)
+    :toggle_pause => playback.toggle_pause()
+    :go_back => playback.go_to(playback.timeline.stop_before())
+    :go_on => playback.go_to(playback.timeline.stop_after())
+    :start_over => {
+      @seed = u32(Random.below(1 << 32))
+      playback.start_over()
+    }
   }
 }
 
 pub view Toolbar() {
   <footer>
+    <Scrubber/>
     <div class="segmented" role="group" aria-label="Tool">
       <Button choice={:use_tool(:blow)} icon={icons.wind} is_on={@tool == :blow}/>
       <Button choice={:use_tool(:pop)} icon={icons.pin} is_on={@tool == :pop}/>
@@ -54,14 +80,22 @@ pub view Toolbar() {
       <Button choice={:tint_by(:sides)} icon={icons.hexagon} is_on={@tint == :sides}/>
       <Button choice={:tint_by(:pressure)} icon={icons.gauge} is_on={@tint == :pressure}/>
     </div>
+    <div class="segmented" role="group" aria-label="Speed">
+      <Button choice={:run_at(:quarter)} caption="¼×" is_on={playback.speed == :quarter}/>
+      <Button choice={:run_at(:normal)} caption="1×" is_on={playback.speed == :normal}/>
+      <Button choice={:run_at(:four_times)} caption="4×" is_on={playback.speed == :four_times}/>
+    </div>
     <div class="segmented playback" role="group" aria-label="Time">
-      <Button choice={:toggle_pause} icon={if @is_paused { icons.play } else { icons.pause }}/>
+      <Button
+        choice={:toggle_pause}
+        icon={if playback.is_paused { icons.play } else { icons.pause }}
+      />
       <Button choice={:start_over} icon={icons.rotate_ccw}/>
     </div>
   </footer>
 }
 
-view Button(choice: Choice, icon: Drawing, is_on: Bool? = none) {
+view Button(choice: Choice, icon: Drawing? = none, caption: Str? = none, is_on: Bool? = none) {
   command = @commands.first_where(listed => listed.id == choice) else return
 
   <button
@@ -71,7 +105,7 @@ view Button(choice: Choice, icon: Drawing, is_on: Bool? = none) {
     data-tip-keys={command.keys.upper_ascii()}
     on.click={choose(choice)}
   >
-    <Icon name={icon}/>
-    <span>{command.label}</span>
+    if icon is some(drawing) { <Icon name={drawing}/> }
+    <span>{caption else command.label}</span>
   </button>
 }

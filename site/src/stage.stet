@@ -5,13 +5,13 @@ import graphics
 import shading { Vec2, vec2 }
 import ./census { Census }
 import ./controls
+import ./cues { Press }
 import ./draw/painter { Picture }
 import ./framing
 import ./hand { Touch }
 import ./history { History }
-import ./world
-
-const step_ms = 1000.0 / world.steps_per_second
+import ./pace { Pace }
+import ./playback
 
 // Figures that changed on every frame couldn't be read.
 const census_ms = 250.0
@@ -19,50 +19,25 @@ const census_ms = 250.0
 // Every pixel takes a lot of shading, so a very large canvas is drawn a little softer.
 const most_pixels = 3_000_000
 
-// The place and the size are in the page's pixels. Of several fingers, only the latest counts.
-data Press { pointer: Int, place: Vec2, canvas_size: Vec2 }
-
 pub var latest_census: Census? = none
 var screen: HTMLCanvasElement? = none
 var has_gpu: Bool? = none
 var was_gpu_lost = false
-var held: Press? = none
 
-// A quick tap can begin and end between two steps, so it's kept until one has seen it.
-var unseen: Press? = none
-
-// So is the last move of a flick.
-var unseen_move: Press? = none
-
-fn Press.of(event: PointerEvent) -> Press {
+fn press_of(event: PointerEvent) -> Press {
   Press {
     pointer: event.id,
+    time_ms: event.time_stamp,
+    tool: controls.tool,
     place: vec2(F32(event.x), F32(event.y)),
     canvas_size: vec2(F32(event.width), F32(event.height)),
   }
 }
 
-fn press(event: PointerEvent) {
-  if event.button != 0 { return }
-  @held = Press.of(event)
-  (@unseen, @unseen_move) = (@held, none)
-}
-
-fn drag(event: PointerEvent) {
-  if @held?.pointer != event.id { return }
-  @held = Press.of(event)
-  @unseen_move = @held
-}
-
-fn release(event: PointerEvent) {
-  if @held?.pointer == event.id { @held = none }
-}
-
 fn next_touch(sheet_size: Vec2) -> Touch? {
-  is_new = @unseen is not none
-  Press { place, canvas_size, .. } = try (@unseen.take() else @unseen_move.take() else @held)
+  Press { tool, place, canvas_size, is_new, .. } = try playback.next_press(controls.tool)
   camera = framing.camera(sheet_size, canvas_size)
-  Touch { tool: controls.tool, place: camera.top_left + place / canvas_size * camera.size, is_new }
+  Touch { tool, place: camera.top_left + place / canvas_size * camera.size, is_new }
 }
 
 // A browser may take its GPU away, as after a long sleep, and then have none for a while.
@@ -102,8 +77,9 @@ type Show {
   history: History,
   sheet_size: Vec2,
   picture: Picture? = none,
-  unspent_ms: F64 = step_ms / 4.0,
+  pace: Pace = Pace(),
   next_census: F64 = 0.0,
+  is_counted: Bool = false,
 }
 
 fn Show.new(aspect: F32) -> Show {
@@ -111,21 +87,32 @@ fn Show.new(aspect: F32) -> Show {
   Show { sheet_size: history.look_at(started).size(), history: started }
 }
 
-// Steps are all the same length. A slow device takes two at most, and so sees a slower foam. While
-// it's paused, time only passes under a touch.
 fn Show.advance(edit self, elapsed_ms: F64) {
-  @unspent_ms = min(@unspent_ms + elapsed_ms, 2.25 * step_ms)
-  while @unspent_ms >= step_ms {
-    @unspent_ms -= step_ms
-    is_felt = history.step(edit @history, next_touch(@sheet_size), controls.is_paused)
-    if is_felt or not controls.is_paused { @picture = none }
+  began = Clock.monotonic()
+  @pace.start_frame(elapsed_ms, playback.speed)
+  loop {
+    if playback.next_moment() is some(moment) {
+      history.go_to(edit @history, moment)
+      @picture = none
+    }
+
+    if not @pace.take_step(Clock.monotonic() - began, playback.is_urgent()) { break }
+    is_felt = history.step(edit @history, next_touch(@sheet_size), playback.is_paused)
+    if is_felt or not playback.is_paused { @picture = none }
   }
 }
 
+// While it's paused, the figures are always those of the moment that's shown.
 fn Show.report(edit self, now: F64) {
-  if now < @next_census { return }
+  has_moved = @picture is none
+  if has_moved {
+    playback.follow(history.timeline_of(@history))
+    @is_counted = false
+  }
+
+  if @is_counted or (now < @next_census and not playback.is_paused) { return }
   publish(history.take_census(@history))
-  @next_census = now + census_ms
+  (@next_census, @is_counted) = (now + census_ms, true)
 }
 
 fn publish(counted: Census) { @latest_census = counted }
@@ -143,11 +130,16 @@ pub view Stage() {
       role="img"
       aria-label="Colored bubbles in a brass frame. Press on them to use the chosen tool."
       on.mount={@screen = element}
-      on.pointerdown={press(event)}
-      on.pointermove={drag(event)}
-      on.pointerup={release(event)}
-      on.pointercancel={release(event)}
+      on.pointerdown={if event.button == 0 { playback.press(press_of(event)) }}
+      on.pointermove={playback.drag(press_of(event))}
+      on.pointerup={playback.release(event.id)}
+      on.pointercancel={playback.release(event.id)}
     ></canvas>
     if @has_gpu == false { <p>"This page needs WebGPU."</p> }
+    <div class="notice" role="status">
+      if playback.timeline.is_past() {
+        <span>"This is the past. Using a tool discards all that's later."</span>
+      }
+    </div>
   </div>
 }

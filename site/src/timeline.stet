@@ -1,3 +1,50 @@
 // The part of the foam's life that can be gone back to. A moment is a number of steps since 0:00.
+import ./world { steps_per_second }
 
 pub data Timeline { start: Size = 0, shown: Size = 0, newest: Size = 0 }
+  where start <= shown <= newest and start % steps_per_second == 0
+
+pub fn Timeline.is_past(self) -> Bool { @shown < @newest }
+
+// The stops are the whole seconds and the newest moment. Past either end, this is that end.
+fn Timeline.stop_at(self, second: Int) -> Size {
+  (second * steps_per_second).clamp(@start, @newest)
+}
+
+pub fn Timeline.nearest_stop(self, moment: Int) -> Size {
+  claim @is_stop(result)
+  claim every other: Int {
+    not @is_stop(other) or (result - moment).abs() <= (other - moment).abs()
+  }
+
+  second = moment.floor_div(steps_per_second)
+  (before, after) = (@stop_at(second), @stop_at(second + 1))
+  if moment - before < after - moment { before } else { after }
+}
+
+pub fn Timeline.stop_before(self) -> Size {
+  claim @is_stop(result) and (result < @shown or result == @shown == @start)
+  claim every skipped in result + 1..@shown { not @is_stop(skipped) }
+
+  @stop_at(@shown.ceil_div(steps_per_second) - 1)
+}
+
+pub fn Timeline.stop_after(self) -> Size {
+  claim @is_stop(result) and (result > @shown or result == @shown == @newest)
+  claim every skipped in @shown + 1..result { not @is_stop(skipped) }
+
+  @stop_at(@shown / steps_per_second + 1)
+}
+
+spec fn Timeline.is_stop(self, moment: Int) -> Bool {
+  @start <= moment <= @newest and (moment % 60 == 0 or moment == @newest)
+}
+
+// The foam's age at a moment, in minutes and seconds.
+pub fn age(moment: Size) -> Text {
+  seconds = moment / steps_per_second
+  "{seconds / 60}:{(seconds % 60).zero_pad(2)}"
+}
+
+expect [0, 59, 60, 6000, 216_000].map(moment => age(moment))
+  == ["0:00", "0:00", "0:01", "1:40", "60:00"]

@@ -1,0 +1,65 @@
+import shading { vec2 }
+
+fn at(x: F32, tool: Tool = :pop, pointer: Int = 1, time_ms: F64 = 0.0) -> Press {
+  Press { pointer, time_ms, tool, place: vec2(x, 0), canvas_size: vec2(100, 100) }
+}
+
+fn tap(edit cues: Cues, press: Press) {
+  cues.press(press)
+  cues.release(press.pointer)
+}
+
+// What the next few steps see, while Blow is the chosen tool.
+fn seen(edit cues: Cues, steps: Int) -> List<Text> {
+  var lines = List<Text>()
+  for _ in 0..steps {
+    press = cues.next_press(:blow) else break
+    lines.push("{if press.is_new { "new " } else { "" }}{press.tool.name} {press.place.x}")
+  }
+
+  lines
+}
+
+test "several taps between two steps are all seen, in order, each with its own tool" {
+  var cues = Cues()
+  for press in [at(1), at(2, tool: :wet), at(3, pointer: 2)] { tap(edit cues, press) }
+  expect seen(edit cues, 9) == ["new pop 1", "new wet 2", "new pop 3"]
+}
+
+test "a drag is seen at its start and its end, and is then held with the chosen tool" {
+  var cues = Cues()
+  cues.press(at(1))
+  for x in 2..=4 { cues.drag(at(F32(x))) }
+  expect seen(edit cues, 3) == ["new pop 1", "pop 4", "blow 4"]
+}
+
+test "a second finger takes over from one that has only just landed, but not from a tap" {
+  var cues = Cues()
+  tap(edit cues, at(1))
+  cues.press(at(2))
+  cues.press(at(3, pointer: 2))
+  cues.drag(at(4))
+  cues.release(1)
+  expect seen(edit cues, 3) == ["new pop 1", "new pop 3", "blow 3"]
+}
+
+test "two taps that overlap are both seen" {
+  var cues = Cues()
+  cues.press(at(1))
+  tap(edit cues, at(2, pointer: 2, time_ms: 40.0))
+  cues.release(1)
+  expect seen(edit cues, 9) == ["new pop 1", "new pop 2"]
+}
+
+test "taps stay on their own side of a trip to another moment, which ends a press that's held" {
+  var cues = Cues()
+  cues.press(at(1))
+  cues.go_to(120)
+  cues.go_to(60)
+  cues.drag(at(2))
+  tap(edit cues, at(3))
+  expect cues.is_urgent()
+  expect cues.next_moment() is none and seen(edit cues, 9) == ["new pop 1"]
+  expect cues.next_moment() == 60 and not cues.is_urgent()
+  expect seen(edit cues, 9) == ["new pop 3"]
+}

@@ -1,0 +1,243 @@
+// These follow the page through time. The foam's steps are slow in a test, so most hurry.
+import shading { Vec2, vec2 }
+import test_tabs { TestColor, browser_only, becomes_true, css, role, wait }
+import ./app { Scene, Totals, open_paused, redraw }
+import ./timeline { age }
+import ./world
+
+const warning = "This is the past. Using a tool discards all that's later."
+
+fn open_hurried(width: Int = 640, height: Int = 400) -> Scene {
+  scene = open_paused(width: width, height: height)
+  scene.tab.set_gpu_drawing(false)
+  scene.tab.set_frame_rate(30)
+  scene.tab.press("f")
+  scene
+}
+
+// The timeline's start, the age that's shown, and the timeline's end.
+fn ages(scene: Scene) -> List<Text> {
+  wait(70ms)
+  scene.tab.texts(css(".timeline p span"))
+}
+
+// It pauses within a second after that age.
+fn play_until(scene: Scene, goal: Str) {
+  scene.tab.click("Play")
+  for _ in 0..2000 {
+    if scene.tab.texts(role(:timer)) == ["Age {goal}"] { break }
+    wait(200ms)
+  }
+
+  scene.tab.click("Pause")
+  expect ages(scene)[1] == "Age {goal}"
+}
+
+fn stop_at(scene: Scene, second: Int) {
+  scene.tab.type("Timeline", "{second}")
+  wait(70ms)
+}
+
+// The figures, and the colors at places all over the frame and the trough.
+fn sight(scene: Scene) -> (Totals, List<TestColor>) {
+  redraw(scene.tab)
+  wait(34ms)
+  size = scene.first.size() + vec2(0, 11)
+  colors = List.filled_by(
+    40,
+    k => scene.color(size * vec2((F32(k) + 0.5) / 40, (F32(k * 17 % 40) + 0.5) / 40)),
+  )
+  (scene.figures(), colors)
+}
+
+fn tap_quietly(scene: Scene, place: Vec2) {
+  scene.press(place)
+  scene.tab.pointer_up()
+}
+
+fn middle(scene: Scene) -> Vec2 { scene.first.size().map(shading.floor) / 2 + 0.25 }
+
+// A bubble is popped between 0:30 and 0:31, and the foam is paused after 0:40.
+fn popped_once() -> Scene {
+  scene = open_hurried()
+  play_until(scene, "0:30")
+  scene.tab.click("Pop")
+  before = scene.figures()
+  tap_quietly(scene, middle(scene))
+  after = scene.figures()
+  expect before.escaped == 0 and after.escaped == before.held - after.held > 0
+  play_until(scene, "0:41")
+  scene
+}
+
+// One page is left alone. The other goes back on its way, and plays at four times.
+fn compare_lives(from: Int, back_to: Int, until: Int) {
+  alone = open_hurried()
+  alone.tab.press("d")
+  play_until(alone, age(until * 60))
+  stop_at(alone, until)
+  expected = sight(alone)
+  alone.tab.close()
+
+  scene = open_hurried()
+  play_until(scene, age(from * 60))
+  stop_at(scene, back_to)
+  expect ages(scene) == ["0:00", "Age {age(back_to * 60)}", age(from * 60)]
+  expect sight(scene) != expected
+  play_until(scene, age(until * 60))
+  stop_at(scene, until)
+  expect sight(scene) == expected
+}
+
+test "a foam that's taken back and hurried lives the same life as one that's left alone"
+    with test_tabs {
+  set_time_limit(10m)
+  compare_lives(from: 5, back_to: 2, until: 6)
+}
+
+// slow/long-lives.sh runs the tests that are "at full length".
+test "at full length, the two lives are still the same" with test_tabs {
+  browser_only()
+  set_time_limit(60m)
+  compare_lives(from: 90, back_to: 20, until: 100)
+}
+
+test "at full length, the timeline covers the last five minutes, and memory stops growing"
+    with test_tabs {
+  browser_only()
+  set_time_limit(60m)
+  scene = open_hurried()
+  play_until(scene, "5:30")
+  full = scene.tab.memory()
+  play_until(scene, "7:00")
+  expect scene.tab.memory() < full * 105 / 100
+  for (end, arrow, shown) in [("end", "right", "Age 7:00"), ("home", "left", "Age 2:00")] {
+    scene.tab.press_in("Timeline", end)
+    before = sight(scene)
+    scene.tab.press(arrow)
+    expect ages(scene) == ["2:00", shown, "7:00"] and sight(scene) == before
+  }
+}
+
+test "going back undoes a pop, which then happens again by itself" with test_tabs {
+  set_time_limit(10m)
+  scene = popped_once()
+  expect not scene.tab.is_visible(warning)
+  stop_at(scene, 40)
+  first_time = sight(scene)
+  stop_at(scene, 29)
+  expect scene.figures().escaped == 0 and scene.tab.is_visible(warning)
+  play_until(scene, "0:40")
+  expect scene.figures().escaped == first_time.0.escaped and scene.tab.is_visible(warning)
+  stop_at(scene, 40)
+  expect sight(scene) == first_time
+  play_until(scene, "0:43")
+  expect ages(scene) == ["0:00", "Age 0:43", "0:43"] and not scene.tab.is_visible(warning)
+}
+
+test "only a tool that's used inside the frame discards the future" with test_tabs {
+  set_time_limit(10m)
+  scene = popped_once()
+  last = scene.figures()
+  stop_at(scene, 29)
+  for label in ["Sides", "Wet", "Normal speed"] { scene.tab.click(label) }
+  tap_quietly(scene, vec2(50, -2))
+  expect ages(scene) == ["0:00", "Age 0:29", "0:41"]
+  scene.tab.press_in("Timeline", "end")
+  expect scene.figures() == last and not scene.tab.is_visible(warning)
+
+  stop_at(scene, 29)
+  tap_quietly(scene, middle(scene))
+  expect ages(scene) == ["0:00", "Age 0:29", "0:29"] and not scene.tab.is_visible(warning)
+  scene.tab.press("f")
+  play_until(scene, "0:40")
+  expect scene.figures().escaped == 0
+}
+
+test "the arrows pause, repeat when held, and show each stop as it was" with test_tabs {
+  set_time_limit(8m)
+  scene = open_hurried()
+  var twin = scene.twin_after(:pop, []), stops = List<Totals>()
+  for _ in 0..=3 {
+    stops.push(Totals.of(twin))
+    for _ in 0..60 { world.step(edit twin, none) }
+  }
+
+  // The slider has keys of its own, which mustn't act as well.
+  scene.tab.click("Play")
+  if each(false, true) { scene.tab.focus("Timeline") }
+  wait(900ms)
+  scene.tab.key_down("left")
+  expect scene.tab.is_visible("Play") and scene.figures() == stops[3]
+  for _ in 0..2 { scene.tab.key_repeat("left") }
+  expect scene.figures() == stops[1]
+  for _ in 0..2 { scene.tab.key_repeat("left") }
+  scene.tab.key_up("left")
+  expect scene.figures() == stops[0] and ages(scene) == ["0:00", "Age 0:00", "0:03"]
+
+  scene.tab.key_down("right")
+  for _ in 0..2 { scene.tab.key_repeat("right") }
+  expect scene.figures() == stops[3] and scene.tab.is_visible(warning)
+  scene.tab.key_repeat("right")
+  newest = scene.figures()
+  scene.tab.key_repeat("right")
+  expect scene.figures() == newest and newest != stops[3] and not scene.tab.is_visible(warning)
+}
+
+test "going back with the pointer still down discards nothing" with test_tabs {
+  set_time_limit(8m)
+  scene = open_hurried()
+  play_until(scene, "0:03")
+  scene.press(middle(scene))
+  for _ in 0..2 { scene.tab.press("left") }
+  wait(500ms)
+  scene.point_at(middle(scene) + 5)
+  expect ages(scene) == ["0:00", "Age 0:02", "0:03"]
+}
+
+test "on a phone, every control is in view, and a finger drags the timeline and not the foam"
+    with test_tabs {
+  set_time_limit(8m)
+  scene = open_paused(width: 320, height: 640, has_touch_screen: true)
+  tab = scene.tab
+  tab.set_gpu_drawing(false)
+  tab.press("f")
+  play_until(scene, "0:03")
+  stop_at(scene, 3)
+  at_three = scene.figures()
+  tab.click("Play")
+
+  slider = tab.bounding_box("Timeline")
+  tab.finger_down("Timeline", slider.width - 8.0, 12.0)
+  expect tab.is_visible("Play")
+  tab.finger_move("Timeline", slider.width / 2.0, -20.0)
+  expect ages(scene) == ["0:00", "Age 0:02", "0:03"]
+  tab.finger_move("Timeline", 2.0, -60.0)
+  tab.finger_up()
+  expect scene.figures() == Totals.of(scene.twin_after(:blow, []))
+  stop_at(scene, 3)
+  expect scene.figures() == at_three
+
+  stop_at(scene, 1)
+  expect tab.bounding_box(css("canvas")).height > 320.0
+  for box in tab.bounding_boxes(css("button, input, .notice span")) {
+    expect box.x >= 0.0 and box.x + box.width <= 320.0
+    expect box.y >= 0.0 and box.y + box.height <= 640.0
+  }
+}
+
+test "a new foam starts a new timeline, at the same speed" with test_tabs {
+  set_time_limit(10m)
+  scene = open_hurried()
+  play_until(scene, "1:00")
+  stop_at(scene, 10)
+  scene.tab.click("New foam")
+  expect ages(scene) == ["0:00", "Age 0:00", "0:00"] and not scene.tab.is_visible(warning)
+  fresh = scene.figures()
+  for key in ["right", "left"] {
+    scene.tab.press(key)
+    expect scene.figures() == fresh
+  }
+
+  expect scene.tab.attribute("Four times speed", "aria-pressed") == "true"
+}
