@@ -46,6 +46,8 @@ footer { display: flex; flex-wrap: wrap; justify-content: center; gap: 0.4rem 1r
 /* The slider fills the whole strip, ages and all, which makes it an easy target for a finger. */
 .timeline { --thumb: 1rem; position: relative; flex: 0 0 100%; height: 2.25rem; margin-bottom: -0.2rem; }
 .timeline::before { content: ""; position: absolute; inset: calc(0.7rem - 2px) calc(var(--thumb) / 2) auto; height: 4px; border-radius: 2px; background: #5d5340; }
+.timeline svg { position: absolute; top: 0.3rem; left: calc(var(--thumb) / 2); width: calc(100% - var(--thumb)); height: 0.8rem; overflow: visible; }
+.timeline line { stroke: #ffb45e; stroke-width: 1px; vector-effect: non-scaling-stroke; }
 .timeline input {
   appearance: none;
   position: absolute;

@@ -467,7 +467,7 @@ test "nothing is cut off or overlaps in a tall, narrow window, and the frame hol
       expect tab.bounding_box(css("canvas")) == canvas
       expect not tab.overflows_horizontally(css("html, hgroup, .figures, .legend, footer"))
       boxes = tab.bounding_boxes(css("h1, hgroup p, .figures div, .legend, canvas, input, button"))
-      expect boxes.size == 20
+      expect boxes.size == 21
       for index, box in boxes {
         expect box.x >= 0.0 and box.x + box.width <= F64(width)
         expect box.y >= 0.0 and box.y + box.height <= 800.0

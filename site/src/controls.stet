@@ -14,6 +14,7 @@ type Choice =
   | toggle_pause
   | go_back
   | go_on
+  | show_last_burst
   | start_over
 
 pub var tool = Tool.blow
@@ -38,6 +39,7 @@ live commands: List<Command<Choice>> = [
   },
   Command { id: :go_back, label: "Earlier", keys: "left" },
   Command { id: :go_on, label: "Later", keys: "right" },
+  Command { id: :show_last_burst, label: "Last burst", keys: "l" },
   Command { id: :start_over, label: "New foam", keys: "n" },
 ]
 
@@ -60,6 +62,7 @@ fn choose(choice: Choice) {
     :toggle_pause => playback.toggle_pause()
     :go_back => playback.go_to(playback.timeline.stop_before())
     :go_on => playback.go_to(playback.timeline.stop_after())
+    :show_last_burst => playback.show_last_burst()
     :start_over => {
       @seed = u32(Random.below(1 << 32))
       playback.start_over()
@@ -90,12 +93,23 @@ pub view Toolbar() {
         choice={:toggle_pause}
         icon={if playback.is_paused { icons.play } else { icons.pause }}
       />
+      <Button
+        choice={:show_last_burst}
+        icon={icons.sparkles}
+        disabled={playback.timeline.last_burst() is none}
+      />
       <Button choice={:start_over} icon={icons.rotate_ccw}/>
     </div>
   </footer>
 }
 
-view Button(choice: Choice, icon: Drawing? = none, caption: Str? = none, is_on: Bool? = none) {
+view Button(
+  choice: Choice,
+  icon: Drawing? = none,
+  caption: Str? = none,
+  is_on: Bool? = none,
+  ...button,
+) {
   command = @commands.first_where(listed => listed.id == choice) else return
 
   <button
@@ -104,6 +118,7 @@ view Button(choice: Choice, icon: Drawing? = none, caption: Str? = none, is_on: 
     data-tip={command.label}
     data-tip-keys={command.keys.upper_ascii()}
     on.click={choose(choice)}
+    ...
   >
     if icon is some(drawing) { <Icon name={drawing}/> }
     <span>{caption else command.label}</span>

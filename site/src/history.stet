@@ -10,7 +10,7 @@ import ./foam/foam { Foam }
 import ./foam/sheet { Sheet }
 import ./hand { Hand, Touch }
 import ./snapshot { Snapshot }
-import ./timeline { Timeline }
+import ./timeline { Burst, Timeline }
 import ./world { World, steps_per_second }
 
 const seconds_kept = 5 * 60
@@ -25,6 +25,7 @@ pub unique type History {
   earlier: World? = none,
   start: Size = 0,
   shown: Size = 0,
+  bursts: List<Burst> = [],
   missed: Touch? = none,
 }
 
@@ -76,7 +77,12 @@ export fn look_at(history: History) -> Snapshot { world.look_at(history.showing(
 export fn take_census(history: History) -> Census { world.take_census(history.showing()) }
 
 export fn timeline_of(history: History) -> Timeline {
-  Timeline { start: history.start, shown: history.shown, newest: history.end() }
+  Timeline {
+    start: history.start,
+    shown: history.shown,
+    newest: history.end(),
+    bursts: history.bursts,
+  }
 }
 
 fn History.end(self) -> Size { @start + @touches.size }
@@ -102,12 +108,16 @@ fn History.discard_future(edit self) {
   @newest = @earlier.take() else return
   @touches.truncate(@shown - @start)
   @saved.truncate(@touches.size / steps_per_second + 1)
+  @bursts.retain(burst => burst.moment <= @shown)
 }
 
 fn History.live(edit self, touch: Touch?) {
-  world.step(edit @newest, touch)
-  @touches.push(touch)
   @shown += 1
+  @touches.push(touch)
+  if world.step(edit @newest, touch) is some(rupture) {
+    @bursts.push(Burst { moment: @shown, rupture })
+  }
+
   if @touches.size % steps_per_second == 0 { @saved.push(@newest) }
   if @saved.size > seconds_kept + 1 { @drop_oldest_second() }
 }
@@ -116,6 +126,7 @@ fn History.drop_oldest_second(edit self) {
   @saved.remove_range(0, 1)
   @touches.remove_range(0, steps_per_second)
   @start += steps_per_second
+  @bursts.retain(burst => burst.moment > @start)
 }
 
 fn History.replay(edit self) {

@@ -29,6 +29,7 @@ fn popped_once() -> History {
   expect tap(edit history, :pop, vec2(16, 16))
   play(edit history, 89)
   expect take_census(history).escaped > 0 and span(history) == (0, 5 * second, 5 * second)
+  expect timeline_of(history).bursts.is_empty()
   history
 }
 
@@ -111,6 +112,49 @@ test "it keeps five minutes, and what has dropped off stays gone when the past i
   go_to(edit history, 0)
   expect tap(edit history, :wet, vec2(6, 6))
   expect span(history) == (7200, 7201, 7201)
+}
+
+// It's played until a second after its second burst.
+fn burst_twice() -> History {
+  var history = History(small_world(40, 60))
+  while history.bursts.size < 2 {
+    play(edit history, 1)
+    expect history.shown < 4 * 60 * second
+  }
+
+  play(edit history, second)
+  history
+}
+
+test "a burst is marked once, when it happens, and the mark goes with its moment" {
+  set_time_limit(4m)
+  var history = burst_twice()
+  marked = timeline_of(history).bursts
+  for burst in marked {
+    go_to(edit history, burst.moment - 1)
+    before = take_census(history).bubbles()
+    play(edit history, 1)
+    expect take_census(history).bubbles() == before - 1 and not look_at(history).specks.is_empty()
+  }
+
+  expect timeline_of(history).bursts == marked
+
+  go_to(edit history, marked[1].moment)
+  expect tap(edit history, :pop, vec2(20, 50)) and timeline_of(history).bursts == marked[..2]
+  go_to(edit history, marked[0].moment - 2)
+  expect tap(edit history, :wet, vec2(20, 50)) and timeline_of(history).bursts.is_empty()
+}
+
+test "a burst's mark drops off once the wall can't be seen before it" {
+  set_time_limit(4m)
+  var history = burst_twice()
+  first = copy history.bursts[0]
+  while history.start < first.moment {
+    expect history.bursts[0] == first
+    history.drop_oldest_second()
+  }
+
+  expect not history.bursts.has(first)
 }
 
 // The places run a little way outside the frame.

@@ -2,18 +2,25 @@
 import ./cues { Cues, Press }
 import ./hand { Tool }
 import ./pace { Speed }
-import ./timeline { Timeline }
+import ./timeline { Burst, Timeline }
 
 pub var is_paused = Window.matches_media("(prefers-reduced-motion: reduce)")
 pub var speed = Speed.normal
 pub var timeline = Timeline {}
 var waiting = Cues()
 
+// The burst that Last burst is showing.
+pub var showing: Burst? = none
+
+pub live current_speed = if @showing is none { @speed } else { Speed.quarter }
+
 // ## What the viewer does
 
-pub fn toggle_pause() { @is_paused = not @is_paused }
+pub fn toggle_pause() {
+  if @is_paused { @is_paused = false } else { pause() }
+}
 
-pub fn pause() { @is_paused = true }
+pub fn pause() { (@is_paused, @showing) = (true, none) }
 
 pub fn go_to(moment: Size) {
   pause()
@@ -24,12 +31,18 @@ pub fn go_to(moment: Size) {
   @timeline.shown = moment
 }
 
-pub fn start_over() {
-  @waiting.clear()
-  @timeline = Timeline {}
+pub fn show_last_burst() {
+  burst = @timeline.last_burst() else return
+  go_to(@timeline.lead_in(burst))
+  (@is_paused, @showing) = (false, burst)
 }
 
-pub fn choose_speed(chosen: Speed) { @speed = chosen }
+pub fn start_over() {
+  @waiting.clear()
+  (@timeline, @showing) = (Timeline {}, none)
+}
+
+pub fn choose_speed(chosen: Speed) { (@speed, @showing) = (chosen, none) }
 
 pub fn press(at: Press) { @waiting.press(at) }
 
@@ -45,4 +58,12 @@ pub fn next_moment() -> Size? { @waiting.next_moment() }
 
 pub fn next_press(tool: Tool) -> Press? { @waiting.next_press(tool) }
 
-pub fn follow(latest: Timeline) { @timeline = latest }
+// The foam has moved to another moment. `is_felt` is true if a tool was used on the way.
+pub fn follow(latest: Timeline, is_felt: Bool) {
+  // It's only finishing the taps from before a trip, which the page already shows.
+  if @waiting.is_urgent() { return }
+
+  @timeline = latest
+  if is_felt { @showing = none }
+  if @showing is some(burst) and latest.shown >= burst.lead_out() { pause() }
+}

@@ -1,6 +1,6 @@
 // These follow the page through time. The foam's steps are slow in a test, so most hurry.
 import shading { Vec2, vec2 }
-import test_tabs { TestColor, browser_only, becomes_true, css, role, wait }
+import test_tabs { TestColor, becomes_true, browser_only, css, role, wait }
 import ./app { Scene, Totals, open_paused, redraw }
 import ./timeline { age }
 import ./world
@@ -48,6 +48,19 @@ fn sight(scene: Scene) -> (Totals, List<TestColor>) {
     k => scene.color(size * vec2((F32(k) + 0.5) / 40, (F32(k * 17 % 40) + 0.5) / 40)),
   )
   (scene.figures(), colors)
+}
+
+// The moments of the bursts that are marked on the timeline.
+fn marks(scene: Scene) -> List<Int> {
+  List.filled_by(scene.tab.count(css(".timeline line")), index => {
+    mark = css(".timeline line:nth-of-type({index + 1})")
+    scene.tab.attribute(mark, "x1")?.to_int() else panic("A mark has no place.")
+  })
+}
+
+fn shown_moment(scene: Scene) -> Int {
+  second = scene.tab.value("Timeline").to_float() else panic("The timeline has no value.")
+  (second * 60.0).round().to_int_clamped()
 }
 
 fn tap_quietly(scene: Scene, place: Vec2) {
@@ -123,6 +136,7 @@ test "going back undoes a pop, which then happens again by itself" with test_tab
   set_time_limit(10m)
   scene = popped_once()
   expect not scene.tab.is_visible(warning)
+  expect scene.tab.is_disabled("Last burst") and marks(scene).is_empty()
   stop_at(scene, 40)
   first_time = sight(scene)
   stop_at(scene, 29)
@@ -226,6 +240,54 @@ test "on a phone, every control is in view, and a finger drags the timeline and 
   }
 }
 
+test "Last burst shows the latest one slowly, and any other use of time or a tool ends that"
+    with test_tabs {
+  set_time_limit(30m)
+  scene = open_hurried()
+  tab = scene.tab
+  play_until(scene, "2:00")
+  tab.click("Normal speed")
+  (bursts, end) = (marks(scene), shown_moment(scene))
+  expect bursts.size > 5 and bursts == bursts.sorted()
+  stop_at(scene, 118)
+  burst = bursts.last_where(moment => moment <= 118 * 60) else panic("Nothing has burst.")
+
+  tab.click("Last burst")
+  wait(34ms)
+  expect burst - 120 <= shown_moment(scene) <= burst - 119 and tab.is_visible(warning)
+  wait(8s)
+  expect burst <= shown_moment(scene) <= burst + 1 and tab.is_visible("Pause")
+  wait(5s)
+  expect shown_moment(scene) == burst + 60 and tab.is_visible("Play")
+  expect tab.attribute("Normal speed", "aria-pressed") == "true"
+  tab.press_in("Timeline", "end")
+  wait(70ms)
+  expect shown_moment(scene) == end and marks(scene) == bursts
+
+  // Each of these ends a showing of the first burst, and the foam then plays on past it.
+  first = bursts[0]
+  for ending in [["d"], ["k", "k"], ["right", "k"], []] {
+    stop_at(scene, first / 60 - 1)
+    expect tab.is_disabled("Last burst")
+    stop_at(scene, first / 60 + 1)
+    last = bursts.last_where(moment => moment <= shown_moment(scene)) else first
+    tab.click("Last burst")
+    wait(200ms)
+    for key in ending { tab.press(key) }
+    if ending.is_empty() { tap_quietly(scene, middle(scene)) }
+    wait(3500ms)
+    expect shown_moment(scene) > last + 60 and tab.is_visible("Pause")
+  }
+
+  tab.press("f")
+  expect becomes_true(20s, () => tab.is_enabled("Last burst"))
+  tab.press("l")
+  wait(200ms)
+  expect tab.is_visible(warning)
+  tab.click("New foam")
+  expect ages(scene)[2] == "0:00" and marks(scene).is_empty() and tab.is_disabled("Last burst")
+}
+
 test "a new foam starts a new timeline, at the same speed" with test_tabs {
   set_time_limit(10m)
   scene = open_hurried()
@@ -233,6 +295,7 @@ test "a new foam starts a new timeline, at the same speed" with test_tabs {
   stop_at(scene, 10)
   scene.tab.click("New foam")
   expect ages(scene) == ["0:00", "Age 0:00", "0:00"] and not scene.tab.is_visible(warning)
+  expect scene.tab.is_disabled("Last burst")
   fresh = scene.figures()
   for key in ["right", "left"] {
     scene.tab.press(key)

@@ -12,8 +12,10 @@ fn drag_to(second: F64) {
 
 pub view Scrubber() {
   live line = playback.timeline
+  live bursts = @line.bursts.map(burst => burst.moment)
 
   <div class="timeline">
+    <Marks moments={@bursts} start={@line.start} newest={@line.newest}/>
     <input
       type="range"
       aria-label="Timeline"
@@ -33,4 +35,15 @@ pub view Scrubber() {
       <span>{age(@line.newest)}</span>
     </p>
   </div>
+}
+
+view Marks(moments: [Size], start: Size, newest: Size) {
+  <svg
+    viewBox="{start} 0 {max(newest - start, 1)} 1"
+    preserveAspectRatio="none"
+    role="img"
+    aria-label={moments.size.with_noun("burst", "bursts")}
+  >
+    for moment in moments { <line x1={moment} x2={moment} y1="0" y2="1"/> }
+  </svg>
 }

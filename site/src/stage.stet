@@ -89,27 +89,26 @@ fn Show.new(aspect: F32) -> Show {
 
 fn Show.advance(edit self, elapsed_ms: F64) {
   began = Clock.monotonic()
-  @pace.start_frame(elapsed_ms, playback.speed)
+  @pace.start_frame(elapsed_ms, playback.current_speed)
   loop {
     if playback.next_moment() is some(moment) {
       history.go_to(edit @history, moment)
-      @picture = none
+      @note_move(is_felt: false)
     }
 
     if not @pace.take_step(Clock.monotonic() - began, playback.is_urgent()) { break }
     is_felt = history.step(edit @history, next_touch(@sheet_size), playback.is_paused)
-    if is_felt or not playback.is_paused { @picture = none }
+    if is_felt or not playback.is_paused { @note_move(is_felt) }
   }
+}
+
+fn Show.note_move(edit self, is_felt: Bool) {
+  (@picture, @is_counted) = (none, false)
+  playback.follow(history.timeline_of(@history), is_felt)
 }
 
 // While it's paused, the figures are always those of the moment that's shown.
 fn Show.report(edit self, now: F64) {
-  has_moved = @picture is none
-  if has_moved {
-    playback.follow(history.timeline_of(@history))
-    @is_counted = false
-  }
-
   if @is_counted or (now < @next_census and not playback.is_paused) { return }
   publish(history.take_census(@history))
   (@next_census, @is_counted) = (now + census_ms, true)

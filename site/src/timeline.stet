@@ -1,7 +1,12 @@
 // The part of the foam's life that can be gone back to. A moment is a number of steps since 0:00.
+import ./foam/foam { Rupture }
 import ./world { steps_per_second }
 
-pub data Timeline { start: Size = 0, shown: Size = 0, newest: Size = 0 }
+// Its moment is the first at which the wall has gone.
+pub data Burst { key moment: Size, rupture: Rupture }
+
+// The bursts are those that can still be watched, in order.
+pub data Timeline { start: Size = 0, shown: Size = 0, newest: Size = 0, bursts: List<Burst> = [] }
   where start <= shown <= newest and start % steps_per_second == 0
 
 pub fn Timeline.is_past(self) -> Bool { @shown < @newest }
@@ -39,6 +44,24 @@ pub fn Timeline.stop_after(self) -> Size {
 spec fn Timeline.is_stop(self, moment: Int) -> Bool {
   @start <= moment <= @newest and (moment % 60 == 0 or moment == @newest)
 }
+
+pub fn Timeline.last_burst(self) -> Burst? {
+  claim (result is none) == every burst in @bursts { burst.moment > @shown }
+  claim if result is some(last) {
+    last.moment <= @shown
+      and any burst in @bursts { identical(burst, last) }
+      and every burst in @bursts { burst.moment <= last.moment or burst.moment > @shown }
+  }
+
+  @bursts.filter(burst => burst.moment <= @shown).max_by(burst => burst.moment)
+}
+
+// A burst is shown from two seconds before it until one second after.
+pub fn Timeline.lead_in(self, burst: Burst) -> Size {
+  max(burst.moment - 2 * steps_per_second, @start)
+}
+
+pub fn Burst.lead_out(self) -> Size { @moment + steps_per_second }
 
 // The foam's age at a moment, in minutes and seconds.
 pub fn age(moment: Size) -> Text {

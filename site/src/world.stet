@@ -4,7 +4,7 @@ import shading { sin, sqrt, vec2 }
 import ./blower { Blower, Breath }
 import ./census { Census }
 import ./drops { Drop }
-import ./foam/foam { Foam }
+import ./foam/foam { Foam, Rupture }
 import ./framing
 import ./hand { Hand, Tool, Touch }
 import ./looks { Look }
@@ -39,7 +39,7 @@ pub fn start(seed: u32, aspect: F32) -> World {
   world
 }
 
-pub fn step(edit world: World, touch: Touch?) {
+pub fn step(edit world: World, touch: Touch?) -> ignorable Rupture? {
   // Only the pointer can pop a bubble whose walls are sound, and only with the pin.
   claim Foam.burst called
     or touch?.tool == Tool.pop
@@ -51,11 +51,12 @@ pub fn step(edit world: World, touch: Touch?) {
   }
 
   world.blower.step(edit world.foam, edit world.rng)
-  world.foam.step(edit world.rng)
+  rupture = world.foam.step(edit world.rng)
   drops.step(edit world.drops, edit world.foam, edit world.rng)
   spray.step(edit world.specks, world.foam.take_shreds(), edit world.rng)
   world.looks = looks.follow(world.looks, world.foam)
   world.steps += 1
+  rupture
 }
 
 pub fn look_at(world: World) -> Snapshot {

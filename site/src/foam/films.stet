@@ -12,7 +12,9 @@ pub const too_thin = soaked / 20
 const thinnest_new = soaked / 10
 
 pub type Thickness = Int where 0 <= it <= soaked
-pub data Film { thickness: Thickness, length: Size, middle: Vec2 }
+
+// A wall keeps its `serial` when it passes to another bubble, so it can be followed through time.
+pub data Film { thickness: Thickness, length: Size, middle: Vec2, serial: Size }
 
 // These are all rates for one step.
 const gravity: F32 = 0.03
@@ -23,7 +25,7 @@ const runoff: F32 = 0.0005
 // Walls within this many cells of the floor stand in the trough.
 const wick_height: F32 = 8
 
-pub type Films { pub readonly walls: Map<Pair, Film> = Map() }
+pub type Films { pub readonly walls: Map<Pair, Film> = Map(), serials: Size = 0 }
 
 pub fn Films.new() -> Films { Films {} }
 
@@ -40,7 +42,9 @@ pub fn Films.follow(edit self, survey: Survey) {
   var walls = Map<Pair, Film>()
   for pair, edges in survey.walls {
     thickness = @walls.get(pair)?.thickness else @first_thickness(pair, survey.corners)
-    walls[pair] = Film { thickness, length: edges.count, middle: edges.middle() }
+    if not @walls.has(pair) { @serials += 1 }
+    serial = @walls.get(pair)?.serial else @serials
+    walls[pair] = Film { thickness, length: edges.count, middle: edges.middle(), serial }
   }
 
   @walls = walls

@@ -28,6 +28,9 @@ pub type Dye = Vec2
 // A bit of a wall that has just burst.
 pub data Shred { place: Vec2, outward: Vec2, dye: Dye }
 
+// A wall that has burst by itself, as it was at the last.
+pub data Rupture { wall: Pair, film: Film }
+
 // One particular bubble. An id won't do for that, since it passes to another when its bubble goes.
 pub type Handle { pub readonly id: BubbleId, generation: Size }
 
@@ -68,10 +71,16 @@ pub fn Foam.take_shreds(edit self) -> List<Shred> { replace(edit @shreds, []) }
 
 // ## What it does by itself
 
-pub fn Foam.step(edit self, edit rng: Rng) {
+pub fn Foam.step(edit self, edit rng: Rng) -> ignorable Rupture? {
   // A wall bursts by itself only after it has drained too thin, and nothing else breaks one.
   claim before Foam.burst(foam, wall) {
     foam.films.walls.get(wall) is some(film) and film.thickness * 20 < soaked
+  }
+
+  // It reports the wall that burst, if one did.
+  claim (result is not none) == (Foam.burst called)
+  claim if result is some(rupture) {
+    Foam.burst(_, rupture.wall) called and rupture.film.thickness * 20 < soaked
   }
 
   claim never uses Sheet.hand_over except [Foam.burst]
@@ -101,7 +110,9 @@ pub fn Foam.step(edit self, edit rng: Rng) {
   claim @air.blown == old @air.blown and @air.escaped >= old @air.escaped
 
   @age(edit rng)
-  if @failing_wall(edit rng) is some(wall) { @burst(wall) }
+  rupture = try @failing_wall(edit rng)
+  @burst(rupture.wall)
+  rupture
 }
 
 fn Foam.age(edit self, edit rng: Rng) {
@@ -221,9 +232,11 @@ fn Foam.leak(edit self, from: BubbleId, to: BubbleId, most: Size) {
 
 fn Foam.side(self, bubble: BubbleId) -> Side { Side { bubble, area: @sheet.area(bubble) } }
 
-fn Foam.failing_wall(self, edit rng: Rng) -> Pair? {
-  for pair, film in @films.walls {
-    if film.thickness < too_thin and rng.chance(burst_chance(pair, film)) { return pair }
+fn Foam.failing_wall(self, edit rng: Rng) -> Rupture? {
+  for wall, film in @films.walls {
+    if film.thickness < too_thin and rng.chance(burst_chance(wall, film)) {
+      return Rupture { wall, film }
+    }
   }
 
   none

@@ -138,6 +138,20 @@ test "a dry wall at the top lets its bubble out" {
   expect foam.air.escaped == 800 * cell_area and foam.fullness() == 0
 }
 
+test "a step reports the wall that burst in it, whether it let air out or joined two bubbles" {
+  wall = each(Pair { low: open_air, high: 2 }, Pair { low: 1, high: 2 })
+  var foam = foam_like(["1222", "1222"]), rng = random.new(1), reported = List<Pair>()
+  while foam.bubbles().size == 2 {
+    for pair, _ in copy foam.films.walls {
+      foam.wet(pair, if pair == wall { -soaked } else { soaked })
+    }
+
+    if foam.step(edit rng) is some(rupture) { reported.push(rupture.wall) }
+  }
+
+  expect reported == [wall]
+}
+
 test "a wall that's just thick enough never bursts" {
   var foam = foam_like(["11111111"])
   hold(edit foam, 5000, wall: Pair { low: open_air, high: 1 }, thickness: 51_000)
