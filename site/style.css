@@ -47,7 +47,7 @@ footer { display: flex; flex-wrap: wrap; justify-content: center; gap: 0.4rem 1r
 .timeline { --thumb: 1rem; position: relative; flex: 0 0 100%; height: 2.25rem; margin-bottom: -0.2rem; }
 .timeline::before { content: ""; position: absolute; inset: calc(0.7rem - 2px) calc(var(--thumb) / 2) auto; height: 4px; border-radius: 2px; background: #5d5340; }
 .timeline svg { position: absolute; top: 0.3rem; left: calc(var(--thumb) / 2); width: calc(100% - var(--thumb)); height: 0.8rem; overflow: visible; }
-.timeline line { stroke: #ffb45e; stroke-width: 1px; vector-effect: non-scaling-stroke; }
+.timeline line { stroke: #ff6a4d; stroke-width: 1px; vector-effect: non-scaling-stroke; }
 .timeline input {
   appearance: none;
   position: absolute;
@@ -57,14 +57,14 @@ footer { display: flex; flex-wrap: wrap; justify-content: center; gap: 0.4rem 1r
   margin: 0;
   padding: 0 0 0.85rem;
   background: none;
-  accent-color: #ecd3a2;
+  border-radius: 0;
   touch-action: none;
   cursor: pointer;
 }
 .timeline input::-webkit-slider-runnable-track { height: auto; background: none; }
 .timeline input::-moz-range-track { background: none; }
-.timeline input::-webkit-slider-thumb { appearance: none; width: var(--thumb); height: var(--thumb); margin: 0; border: 0; border-radius: 50%; background: #ecd3a2; }
-.timeline input::-moz-range-thumb { width: var(--thumb); height: var(--thumb); border: 0; border-radius: 50%; background: #ecd3a2; }
+.timeline input::-webkit-slider-thumb { appearance: none; width: var(--thumb); height: var(--thumb); margin: 0; border: 0; border-radius: 50%; background: #ecd3a2; box-shadow: none; }
+.timeline input::-moz-range-thumb { width: var(--thumb); height: var(--thumb); border: 0; border-radius: 50%; background: #ecd3a2; box-shadow: none; }
 .timeline p {
   position: absolute;
   inset: auto calc(var(--thumb) / 2) 0;
@@ -83,7 +83,7 @@ footer { display: flex; flex-wrap: wrap; justify-content: center; gap: 0.4rem 1r
   header { grid-template: 3rem 2.5rem / 1fr auto; }
   .legend { grid-area: 2 / 1 / 3 / -1; }
   footer { column-gap: 0.4rem; }
-  .playback span { display: none; }
+  .playback :not(.worded) > span { display: none; }
 }
 
 @media (max-width: 760px) {
@@ -95,7 +95,7 @@ footer { display: flex; flex-wrap: wrap; justify-content: center; gap: 0.4rem 1r
 /* On a phone, the buttons with words lose their icons, so that two groups fit in a row. */
 @media (max-width: 760px), (max-height: 480px) {
   footer .segmented button { flex: none; min-width: 2.1rem; padding-inline: 0.4rem; font-size: 0.82rem; }
-  .segmented:not(.playback) svg { display: none; }
+  .segmented:not(.playback) svg, .worded svg { display: none; }
 }
 
 /* The hint needs two lines on a narrow phone. */

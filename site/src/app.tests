@@ -225,6 +225,11 @@ test "the frame, the trough and the straws are drawn" with test_tabs {
     expect is_brass(scene.color(place))
   }
 
+  // The highest bubbles are held by a wire, which hangs from the top bar by a lattice.
+  across = List.filled_by(16, k => 100 + F32(k) * 0.25)
+  expect across.all(x => is_brass(scene.color(vec2(x, 1.55))) and scene.is_dark(vec2(x, 3)))
+  expect 0 < across.count(x => scene.is_dark(vec2(x, 0.5))) < 14
+
   water = scene.color(vec2(5, size.y + 8))
   expect hue_name(water) == "blue" and water.b < 120
 

@@ -96,6 +96,7 @@ pub view Toolbar() {
       <Button
         choice={:show_last_burst}
         icon={icons.sparkles}
+        class="worded"
         disabled={playback.timeline.last_burst() is none}
       />
       <Button choice={:start_over} icon={icons.rotate_ccw}/>

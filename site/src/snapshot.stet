@@ -1,5 +1,6 @@
 // What the page needs to draw one frame, in a form that's quick to send to the GPU.
-import shading { Vec2, vec2 }
+import shading { Vec2, saturate, vec2 }
+import ./foam/films { Film, too_thin }
 import ./foam/foam { Dye, Foam }
 import ./foam/sheet { Cell, Span, cell_area }
 import ./foam/survey { Pair }
@@ -8,6 +9,9 @@ import ./spray { Speck }
 
 pub data Straw { tip: Vec2, dye: Dye }
 pub data Bead { place: Vec2, size: F32 }
+
+// A place on a wall that's thin enough to burst, or is a moment away from that.
+pub data Flaw { place: Vec2, frailty: F32 }
 
 // `bubbles` has an item for each id. `wetness` has one for each cell, which is 0 away from walls.
 pub data Snapshot {
@@ -18,6 +22,7 @@ pub data Snapshot {
   bubbles: List<Look>,
   straws: List<Straw>,
   beads: List<Bead>,
+  flaws: List<Flaw>,
   specks: List<Speck>,
   time: F32,
 }
@@ -36,6 +41,35 @@ pub fn wetness_of_cells(foam: Foam) -> List<F32> {
 fn wetness_at(foam: Foam, x: Int, y: Int) -> F32? {
   film = try foam.films.walls.get(try Pair.at(foam.sheet, x, y))
   max(film.wetness(), 0.001)
+}
+
+pub fn flaws(foam: Foam) -> List<Flaw> {
+  places_along(foam, (_, film) => frailty(film) > 0)
+    .map(((place, film)) => Flaw { place, frailty: frailty(film) })
+}
+
+// This is 1 for a wall that can burst. It fades in just before, since a wall may burst in the very
+// step in which it gets too thin.
+fn frailty(film: Film) -> F32 {
+  saturate(1 - F32(film.thickness - too_thin) / (too_thin / 50))
+}
+
+// The middle of each cell's edge that a chosen wall runs along.
+fn places_along(foam: Foam, is_chosen: fn(Pair, Film) -> Bool) -> List<(Vec2, Film)> {
+  var places = List<(Vec2, Film)>()
+  if not foam.films.walls.any((wall, film) => is_chosen(wall, film)) { return places }
+  for y in 0..foam.sheet.height {
+    for x in 0..foam.sheet.width {
+      for side, found in Pair.both_at(foam.sheet, x, y) {
+        wall = found else continue
+        film = foam.films.walls.get(wall) else continue
+        offset = if side == 0 { vec2(0, 0.5) } else { vec2(0.5, 0) }
+        if is_chosen(wall, film) { places.push((vec2(F32(x), F32(y)) + offset, film)) }
+      }
+    }
+  }
+
+  places
 }
 
 pub fn pack(cell: Cell) -> u32 {

@@ -70,6 +70,7 @@ pub fn look_at(world: World) -> Snapshot {
     bubbles: world.looks,
     straws: world.blower.straws.map(straw => Straw { tip: straw.tip, dye: straw.dye() }),
     beads: world.drops.map(drop => Bead { place: drop.place, size: drop.size }),
+    flaws: snapshot.flaws(world.foam),
     specks: world.specks,
     time,
   }

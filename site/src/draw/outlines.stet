@@ -13,7 +13,10 @@ const blur_radius: F32 = 1.7
 const blur_reach = 5
 
 // The top rows are drawn as open air, so that the walls along the top of the frame can be seen.
-const headroom = 2
+pub const headroom = 2
+
+// Where a place on a wall is drawn.
+pub fn lowered(place: Vec2) -> Vec2 { vec2(place.x, max(place.y, headroom)) }
 
 // Up to four bubbles and how much of each is here. `wetness` is a total over `walls`.
 pub data Blur {

@@ -2,7 +2,7 @@
 import browser
 import gpu
 import graphics { Fragment, Frame, Grid, RenderPass, Texture }
-import shading { Camera2d, Quad, gray, transparent, vec2 }
+import shading { Camera2d, Quad, rgb, transparent, vec2 }
 import ../foam/ids { id_count }
 import ../framing
 import ../looks { Look, Tint }
@@ -29,11 +29,11 @@ pub fn Picture.paint(self, canvas: HTMLCanvasElement, tint: Tint) {
   lens = Lens { pixel_size: camera.size.y / F32(frame.height), time: @seen.time }
   bubbles = gpu.Buffer.of(@seen.bubbles.map(bubble => bubble.tinted(tint)))
   glow = paint_glow(edit frame, camera, bubbles)
-  swellings = @paint_swellings(edit frame, camera)
+  marks = @paint_marks(edit frame, camera)
 
   frame.render_to_screen(scenery.night, (edit pass) => {
     pass.camera = camera
-    @paint_foam(edit pass, lens, bubbles, glow, swellings)
+    @paint_foam(edit pass, lens, bubbles, glow, marks)
     @paint_straws(edit pass, lens)
     @paint_mist(edit pass)
   })
@@ -52,15 +52,22 @@ fn paint_glow(edit frame: Frame, camera: Camera2d, bubbles: gpu.Buffer<Look>) ->
   })
 }
 
-// A drop is drawn as a swelling of whatever seam it's on, so it can't be seen to stray off one.
-fn Picture.paint_swellings(self, edit frame: Frame, camera: Camera2d) -> Texture {
+// Drops and flaws are drawn as changes to whatever seam they're on, so they can't be seen to stray
+// off one. This picture has the drops' swelling in red, and the walls' frailty in green.
+fn Picture.paint_marks(self, edit frame: Frame, camera: Camera2d) -> Texture {
   frame.render_to_texture(frame.width / 2 + 1, frame.height / 2 + 1, transparent, (edit pass) => {
     pass.camera = camera
     pass.draw_quads(
       gpu.Buffer.of(@seen.beads),
       :max,
       bead => Quad.square(bead.place, suds.bead_reach),
-      (pixel, bead) => gray(suds.swelling_at(pixel.position_2d(), bead)).opaque(),
+      (pixel, bead) => rgb(suds.swelling_at(pixel.position_2d(), bead), 0, 0).opaque(),
+    )
+    pass.draw_quads(
+      gpu.Buffer.of(@seen.flaws),
+      :max,
+      flaw => Quad.square(outlines.lowered(flaw.place), suds.flaw_reach),
+      (pixel, flaw) => rgb(0, suds.frailty_at(pixel.position_2d(), flaw), 0).opaque(),
     )
   })
 }
@@ -71,7 +78,7 @@ fn Picture.paint_foam(
   lens: Lens,
   bubbles: gpu.Buffer<Look>,
   glow: Texture,
-  swellings: Texture,
+  marks: Texture,
 ) {
   size = @seen.size()
   pass.fill(pixel => {
@@ -79,9 +86,11 @@ fn Picture.paint_foam(
     source = Point { ..point, place: scenery.source_of(point, size) }
     outline = outlines.outline_at(@blurs, source.place)
     bubble = bubbles.items()[outline.bubble.to_int_clamped(0, id_count - 1)]
-    (light, swelling) = (pixel.sample(glow, pixel.uv).rgb(), pixel.sample(swellings, pixel.uv).r)
-    foam = scenery.backdrop(light) + suds.color_at(source, outline, bubble, light, swelling)
-    scenery.framed(scenery.under_water(foam, point, size), point, size)
+    (light, mark) = (pixel.sample(glow, pixel.uv).rgb(), pixel.sample(marks, pixel.uv))
+    sound = scenery.backdrop(light) + suds.color_at(source, outline, bubble, light, mark.r)
+    foam = suds.frayed(sound, source, outline, mark.g)
+    held = scenery.behind_lattice(foam, point)
+    scenery.framed(scenery.under_water(held, point, size), point, size)
   })
 }
 

@@ -4,12 +4,14 @@ import ../framing { trough_depth }
 import ../looks { Look }
 import ../snapshot { Straw }
 import ./colors { Point, coverage }
+import ./outlines { headroom }
 
 pub const night = rgb(0.003, 0.0048, 0.0103)
 const brass = rgb(0.62, 0.4, 0.15)
 const soapy_water = rgb(0.012, 0.06, 0.095)
 
 const rail_radius: F32 = 0.75
+const wire_radius: F32 = 0.3
 const straw_radius: F32 = 1
 
 // ## The light that bubbles cast behind them
@@ -57,6 +59,18 @@ pub fn framed(color: Rgb, point: Point, size: Vec2) -> Rgb {
   color
     .mix(rail, coverage(-outside, point.size))
     .mix(night, coverage(2 * rail_radius - outside, point.size))
+}
+
+// A lattice hangs from the top bar. It holds the highest bubbles down, and is open to the air.
+pub fn behind_lattice(color: Rgb, point: Point) -> Rgb {
+  wire_y = F32(headroom) - wire_radius - 0.15
+  zigzag = (point.place.x / 4 - (point.place.x / 4).round()).abs() * 2 * wire_y
+  to_strut = max((point.place.y - zigzag).abs() * 0.78 - 0.17, point.place.y - wire_y)
+  across = (point.place.y - wire_y) / wire_radius
+  wire = brass * (0.9 - 0.5 * saturate(across * across))
+  color
+    .mix(brass * 0.6, coverage(to_strut, point.size))
+    .mix(wire, coverage((across.abs() - 1) * wire_radius, point.size))
 }
 
 // ## The straws

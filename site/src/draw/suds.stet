@@ -3,13 +3,14 @@ import shading {
   Rgb, Rgba, Vec2, black, exp, mix, noise, rgb, saturate, smoothstep, sqrt, tanh, vec2, white,
 }
 import ../looks { Look }
-import ../snapshot { Bead }
+import ../snapshot { Bead, Flaw }
 import ../spray { Speck }
 import ./colors { Point, coverage }
 import ./outlines { Outline }
 
 const toward_light = vec2(-0.55, -0.835)
 const liquid = rgb(0.72, 0.9, 1)
+const ember = rgb(1, 0.045, 0.02)
 const deep_liquid = rgb(0.005, 0.03, 0.06)
 
 pub const bead_reach: F32 = 6
@@ -88,6 +89,24 @@ fn seam(point: Point, outline: Outline, depth: F32, light: Rgb) -> Rgb {
   shimmer = noise(point.place * 0.2 + vec2(0, -point.time * 0.6))
   dry = colors.of_film(0.5 + outline.wetness * 5 + shimmer * 0.7) * 0.9 + 0.15
   dry.mix(wet, smoothstep(0.05, 0.22, outline.wetness))
+}
+
+pub const flaw_reach: F32 = 4
+
+pub fn frailty_at(place: Vec2, flaw: Flaw) -> F32 {
+  flaw.frailty * smoothstep(flaw_reach, 0, (place - outlines.lowered(flaw.place)).length())
+}
+
+// A film goes black just before it bursts. So a wall that's too thin is a thread of embers in a dark
+// gap, which stands out against every hue, and against the brass.
+pub fn frayed(color: Rgb, point: Point, outline: Outline, frailty: F32) -> Rgb {
+  flicker = noise(point.place * 0.6 + vec2(point.time * 1.7, -point.time * 1.1))
+  spark = smoothstep(0.4, 0.75, flicker)
+  half_width = max(0.38, point.size * 0.7) * (0.8 + 0.6 * spark)
+  thread = coverage(outline.to_wall - half_width, point.size) * smoothstep(0.55, 0.8, frailty)
+  halo = exp(-outline.to_wall * 1.7) * smoothstep(0.2, 0.9, frailty)
+  gap = color * (1 - 0.92 * smoothstep(0, 0.6, frailty)) + ember * (0.55 * halo)
+  gap.mix(ember * 1.5 + rgb(1, 0.8, 0.6) * spark, thread)
 }
 
 pub const speck_reach: F32 = 1.6
