@@ -9,7 +9,7 @@ import ./foam/films { Film, Films }
 import ./foam/foam { Foam }
 import ./foam/sheet { Sheet }
 import ./hand { Hand, Touch }
-import ./snapshot { Snapshot }
+import ./snapshot { Snapshot, Spotlight }
 import ./timeline { Burst, Timeline }
 import ./world { World, steps_per_second }
 
@@ -72,7 +72,18 @@ export fn go_to(edit history: History, moment: Int) {
   while history.shown < goal { history.replay() }
 }
 
-export fn look_at(history: History) -> Snapshot { world.look_at(history.showing()) }
+// It points out the wall of the burst that's awaited, until that has gone.
+export fn look_at(history: History, awaited: Burst?) -> Snapshot {
+  var seen = world.look_at(history.showing())
+  if awaited is some(burst) and history.shown < burst.moment {
+    seen.spotlight = Spotlight {
+      places: history.showing().places_before(burst.rupture),
+      seconds_left: F32(burst.moment - history.shown) / steps_per_second,
+    }
+  }
+
+  seen
+}
 
 export fn take_census(history: History) -> Census { world.take_census(history.showing()) }
 

@@ -134,7 +134,8 @@ test "a burst is marked once, when it happens, and the mark goes with its moment
     go_to(edit history, burst.moment - 1)
     before = take_census(history).bubbles()
     play(edit history, 1)
-    expect take_census(history).bubbles() == before - 1 and not look_at(history).specks.is_empty()
+    expect take_census(history).bubbles() == before - 1
+      and not look_at(history, none).specks.is_empty()
   }
 
   expect timeline_of(history).bursts == marked
@@ -143,6 +144,28 @@ test "a burst is marked once, when it happens, and the mark goes with its moment
   expect tap(edit history, :pop, vec2(20, 50)) and timeline_of(history).bursts == marked[..2]
   go_to(edit history, marked[0].moment - 2)
   expect tap(edit history, :wet, vec2(20, 50)) and timeline_of(history).bursts.is_empty()
+}
+
+test "the wall that's pointed out is the one that bursts, and it's flawed just before" {
+  set_time_limit(4m)
+  var history = burst_twice()
+  for burst in timeline_of(history).bursts {
+    go_to(edit history, burst.moment - 2 * second)
+    var before = look_at(history, burst)
+    expect before.spotlight.seconds_left == 2
+    while history.shown < burst.moment {
+      before = look_at(history, burst)
+      expect not before.spotlight.places.is_empty()
+      play(edit history, 1)
+    }
+
+    after = look_at(history, burst)
+    expect after.spotlight.places.is_empty()
+    for place in before.spotlight.places {
+      expect before.flaws.any(flaw => flaw.place == place and flaw.frailty > 0.9)
+      expect after.specks.any(speck => (speck.place - place).length() < 2)
+    }
+  }
 }
 
 test "a burst's mark drops off once the wall can't be seen before it" {

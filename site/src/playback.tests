@@ -2,6 +2,8 @@
 import shading { Vec2, vec2 }
 import test_tabs { TestColor, becomes_true, browser_only, css, role, wait }
 import ./app { Scene, Totals, open_paused, redraw }
+import ./draw/outlines { lowered }
+import ./history
 import ./timeline { age }
 import ./world
 
@@ -286,6 +288,54 @@ test "Last burst shows the latest one slowly, and any other use of time or a too
   expect tab.is_visible(warning)
   tab.click("New foam")
   expect ages(scene)[2] == "0:00" and marks(scene).is_empty() and tab.is_disabled("Last burst")
+}
+
+fn is_ember(color: TestColor) -> Bool {
+  color.r > 220 and color.r > color.b + 25 and color.r > color.g
+}
+
+fn is_white(color: TestColor) -> Bool { min(color.r, min(color.g, color.b)) > 215 }
+
+test "on a phone, Last burst rings a wall, which is drawn as embers in every tint until it goes"
+    with test_tabs {
+  set_time_limit(30m)
+  scene = open_hurried(width: 320, height: 640)
+  tab = scene.tab
+  var twin = history.start(1, scene.canvas_size.x / scene.canvas_size.y)
+  while history.timeline_of(twin).bursts.is_empty() { _ = history.step(edit twin, none, false) }
+  burst = history.timeline_of(twin).bursts[0]
+  tab.click("Play")
+  expect becomes_true(1m, () => tab.is_enabled("Last burst"))
+  expect marks(scene) == [burst.moment]
+
+  // Just before the burst, the loop passes below the wall's lowest place.
+  tab.click("Last burst")
+  wait(7800ms)
+  redraw(tab)
+  history.go_to(edit twin, shown_moment(scene))
+  places = history.look_at(twin, burst).spotlight.places.map(lowered)
+  lowest = places.max_by(place => place.y) else panic("No wall is pointed out.")
+  below = List.filled_by(5, k => lowest + vec2(0, 3.7 + F32(k) * 0.35))
+  expect below.any(place => is_white(scene.color(place)))
+  tab.click("Pause")
+  redraw(tab)
+  expect not below.any(place => is_white(scene.color(place)))
+
+  middle_of_wall = places[places.size / 2]
+  around = List.filled_by(9, k => middle_of_wall + vec2(F32(k % 3 - 1), F32(k / 3 - 1)) * 0.7)
+  beside = [vec2(-1.5, 0.5), vec2(1.5, 0.5), vec2(0, 1.5)].map(offset => middle_of_wall + offset)
+  for tint in ["Dye", "Sides", "Pressure"] {
+    tab.click(tint)
+    redraw(tab)
+    expect around.any(place => is_ember(scene.color(place)))
+    expect beside.any(place => scene.color(place).g < 80 and scene.color(place).b < 80)
+  }
+
+  // Once it's wet, it's a pale seam again.
+  tab.click("Dye")
+  tab.click("Wet")
+  scene.tap(middle_of_wall + vec2(0, 1))
+  expect not around.any(place => is_ember(scene.color(place)))
 }
 
 test "a new foam starts a new timeline, at the same speed" with test_tabs {

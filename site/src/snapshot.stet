@@ -1,7 +1,7 @@
 // What the page needs to draw one frame, in a form that's quick to send to the GPU.
 import shading { Vec2, saturate, vec2 }
 import ./foam/films { Film, too_thin }
-import ./foam/foam { Dye, Foam }
+import ./foam/foam { Dye, Foam, Rupture }
 import ./foam/sheet { Cell, Span, cell_area }
 import ./foam/survey { Pair }
 import ./looks { Look }
@@ -12,6 +12,9 @@ pub data Bead { place: Vec2, size: F32 }
 
 // A place on a wall that's thin enough to burst, or is a moment away from that.
 pub data Flaw { place: Vec2, frailty: F32 }
+
+// Places along a wall that's pointed out, and how long it has left.
+pub data Spotlight { places: List<Vec2> = [], seconds_left: F32 = 0 }
 
 // `bubbles` has an item for each id. `wetness` has one for each cell, which is 0 away from walls.
 pub data Snapshot {
@@ -25,6 +28,7 @@ pub data Snapshot {
   flaws: List<Flaw>,
   specks: List<Speck>,
   time: F32,
+  spotlight: Spotlight = Spotlight {},
 }
 
 pub fn Snapshot.size(self) -> Vec2 { vec2(F32(@width), F32(@height)) }
@@ -52,6 +56,20 @@ pub fn flaws(foam: Foam) -> List<Flaw> {
 // step in which it gets too thin.
 fn frailty(film: Film) -> F32 {
   saturate(1 - F32(film.thickness - too_thin) / (too_thin / 50))
+}
+
+// Where a wall is now that will burst later. It may have other bubbles beside it until then. If it
+// hasn't formed yet, this is where it will be.
+pub fn places_before(foam: Foam, rupture: Rupture) -> List<Vec2> {
+  serial = rupture.film.serial
+
+  // Both halves of a wall that has been split have the same serial.
+  has_last_sides = foam.films.walls.get(rupture.wall)?.serial == serial
+  found = places_along(
+    foam,
+    (wall, film) => film.serial == serial and (wall == rupture.wall or not has_last_sides),
+  )
+  if found.is_empty() { [rupture.film.middle] } else { found.map(((place, _)) => place) }
 }
 
 // The middle of each cell's edge that a chosen wall runs along.

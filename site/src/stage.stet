@@ -12,6 +12,7 @@ import ./hand { Touch }
 import ./history { History }
 import ./pace { Pace }
 import ./playback
+import ./timeline { Burst }
 
 // Figures that changed on every frame couldn't be read.
 const census_ms = 250.0
@@ -72,11 +73,12 @@ task play {
   }
 }
 
-// `picture` is none whenever it has to be made again.
+// `picture` is none whenever it has to be made again. `awaited` is the burst that it points out.
 type Show {
   history: History,
   sheet_size: Vec2,
   picture: Picture? = none,
+  awaited: Burst? = none,
   pace: Pace = Pace(),
   next_census: F64 = 0.0,
   is_counted: Bool = false,
@@ -84,7 +86,7 @@ type Show {
 
 fn Show.new(aspect: F32) -> Show {
   started = history.start(controls.seed, aspect)
-  Show { sheet_size: history.look_at(started).size(), history: started }
+  Show { sheet_size: history.look_at(started, none).size(), history: started }
 }
 
 fn Show.advance(edit self, elapsed_ms: F64) {
@@ -117,7 +119,8 @@ fn Show.report(edit self, now: F64) {
 fn publish(counted: Census) { @latest_census = counted }
 
 fn Show.draw(edit self, canvas: HTMLCanvasElement) {
-  picture = @picture.take() else Picture.of(history.look_at(@history))
+  if replace(edit @awaited, playback.showing) != playback.showing { @picture = none }
+  picture = @picture.take() else Picture.of(history.look_at(@history, @awaited))
   graphics.resize_to_display(canvas, most_pixels)
   picture.paint(canvas, controls.tint)
   @picture = picture

@@ -1,6 +1,6 @@
 // Everything that moves, at one moment. Its next moment depends only on this one and the pointer.
 import random { Rng }
-import shading { sin, sqrt, vec2 }
+import shading { Vec2, sin, sqrt, vec2 }
 import ./blower { Blower, Breath }
 import ./census { Census }
 import ./drops { Drop }
@@ -77,6 +77,10 @@ pub fn look_at(world: World) -> Snapshot {
 }
 
 pub fn take_census(world: World) -> Census { Census.of(world.foam) }
+
+pub fn World.places_before(self, rupture: Rupture) -> List<Vec2> {
+  snapshot.places_before(@foam, rupture)
+}
 
 pub fn World.is_reached_by(self, touch: Touch) -> Bool { touch.reaches(@foam.sheet) }
 

@@ -53,7 +53,8 @@ fn paint_glow(edit frame: Frame, camera: Camera2d, bubbles: gpu.Buffer<Look>) ->
 }
 
 // Drops and flaws are drawn as changes to whatever seam they're on, so they can't be seen to stray
-// off one. This picture has the drops' swelling in red, and the walls' frailty in green.
+// off one. This picture has the drops' swelling in red, the walls' frailty in green, and
+// nearness to the wall that's pointed out in blue.
 fn Picture.paint_marks(self, edit frame: Frame, camera: Camera2d) -> Texture {
   frame.render_to_texture(frame.width / 2 + 1, frame.height / 2 + 1, transparent, (edit pass) => {
     pass.camera = camera
@@ -69,6 +70,12 @@ fn Picture.paint_marks(self, edit frame: Frame, camera: Camera2d) -> Texture {
       flaw => Quad.square(outlines.lowered(flaw.place), suds.flaw_reach),
       (pixel, flaw) => rgb(0, suds.frailty_at(pixel.position_2d(), flaw), 0).opaque(),
     )
+    pass.draw_quads(
+      gpu.Buffer.of(@seen.spotlight.places.map(outlines.lowered)),
+      :max,
+      place => Quad.square(place, scenery.spotlight_reach),
+      (pixel, place) => rgb(0, 0, scenery.nearness(pixel.position_2d(), place)).opaque(),
+    )
   })
 }
 
@@ -80,7 +87,7 @@ fn Picture.paint_foam(
   glow: Texture,
   marks: Texture,
 ) {
-  size = @seen.size()
+  (size, seconds_left) = (@seen.size(), @seen.spotlight.seconds_left)
   pass.fill(pixel => {
     point = lens.point(pixel)
     source = Point { ..point, place: scenery.source_of(point, size) }
@@ -90,7 +97,8 @@ fn Picture.paint_foam(
     sound = scenery.backdrop(light) + suds.color_at(source, outline, bubble, light, mark.r)
     foam = suds.frayed(sound, source, outline, mark.g)
     held = scenery.behind_lattice(foam, point)
-    scenery.framed(scenery.under_water(held, point, size), point, size)
+    whole = scenery.framed(scenery.under_water(held, point, size), point, size)
+    scenery.spotlit(whole, point, mark.b, seconds_left)
   })
 }
 

@@ -73,6 +73,24 @@ pub fn behind_lattice(color: Rgb, point: Point) -> Rgb {
     .mix(wire, coverage((across.abs() - 1) * wire_radius, point.size))
 }
 
+// ## The spotlight on a wall that's about to burst
+
+pub const spotlight_reach: F32 = 9
+const loop_radius: F32 = 4.4
+
+pub fn nearness(place: Vec2, on_wall: Vec2) -> F32 {
+  saturate(1 - (place - on_wall).length() / spotlight_reach)
+}
+
+// A white loop goes round the wall, and the rest is dimmed. The light comes back in time for the
+// burst.
+pub fn spotlit(color: Rgb, point: Point, near: F32, seconds_left: F32) -> Rgb {
+  outside = (1 - near) * spotlight_reach - loop_radius
+  dimming = 0.8 * smoothstep(0, 1, seconds_left) * smoothstep(0, 2, outside)
+  line = coverage(outside.abs() - max(0.32, point.size * 0.7), point.size)
+  color.mix(night, dimming).mix(white, line)
+}
+
 // ## The straws
 
 pub fn straw_quad(straw: Straw, size: Vec2) -> Quad {

@@ -97,8 +97,8 @@ pub fn frailty_at(place: Vec2, flaw: Flaw) -> F32 {
   flaw.frailty * smoothstep(flaw_reach, 0, (place - outlines.lowered(flaw.place)).length())
 }
 
-// A film goes black just before it bursts. So a wall that's too thin is a thread of embers in a dark
-// gap, which stands out against every hue, and against the brass.
+// A film goes black just before it bursts. So a wall that's too thin is a thread of embers in a
+// dark gap, which stands out against every hue, and against the brass.
 pub fn frayed(color: Rgb, point: Point, outline: Outline, frailty: F32) -> Rgb {
   flicker = noise(point.place * 0.6 + vec2(point.time * 1.7, -point.time * 1.1))
   spark = smoothstep(0.4, 0.75, flicker)
