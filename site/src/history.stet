@@ -6,7 +6,7 @@ import ./census { Census }
 import ./drops
 import ./foam/air { Air }
 import ./foam/films { Film, Films }
-import ./foam/foam { Foam }
+import ./foam/foam { Foam, Rupture }
 import ./foam/sheet { Sheet }
 import ./hand { Hand, Touch }
 import ./snapshot { Snapshot, Spotlight }
@@ -18,6 +18,7 @@ const seconds_kept = 5 * 60
 // - `saved` has the world at each whole second from `start`, and `touches` an item for each step.
 // - `earlier` is the world at the moment `shown`, unless that's the newest.
 // - `missed` is the pointer's latest touch, if the foam didn't feel it.
+// - `lived` is only for the proofs. It has every moment from `start`, as it was the first time.
 pub unique type History {
   saved: List<World>,
   touches: List<Touch?> = [],
@@ -27,6 +28,48 @@ pub unique type History {
   shown: Size = 0,
   bursts: List<Burst> = [],
   missed: Touch? = none,
+  lived: ProofOnly<List<World>>,
+}
+  claim @start % 60 == 0 and @start <= @shown <= @start + @touches.size
+  claim @lived.size == @touches.size + 1 and @saved.size == @touches.size / 60 + 1
+  // Each moment is one step on from the one before, however it was reached.
+  claim every index in 0..@touches.size {
+    identical(@lived[index + 1], stepped(@lived[index], @touches[index]))
+  }
+  claim every second in 0..@saved.size { identical(@saved[second], @lived[second * 60]) }
+  claim identical(@newest, @lived[@touches.size])
+  claim (@earlier is none) == (@shown == @start + @touches.size)
+  claim if @earlier is some(past) { identical(past, @lived[@shown - @start]) }
+  // There's a mark for each wall that burst by itself, at that very moment, and for nothing else.
+  claim every burst in @bursts {
+    before = burst.moment - @start - 1
+    0 <= before < @touches.size
+      and identical(rupture_in(@lived[before], @touches[before]), some(burst.rupture))
+  }
+  claim every index in 0..@touches.size {
+    rupture_in(@lived[index], @touches[index]) is none
+      or any burst in @bursts { burst.moment == @start + index + 1 }
+  }
+
+spec fn stepped(before: World, touch: Touch?) -> World {
+  var after = before
+  _ = world.step(edit after, touch)
+  after
+}
+
+spec fn rupture_in(before: World, touch: Touch?) -> Rupture? {
+  var after = before
+  rupture = world.step(edit after, touch)
+  rupture
+}
+
+// Those of the moments up to `last` that haven't dropped off are still there, and are as they were.
+spec fn keeps_moments(before: History, after: History, last: Int) -> Bool {
+  before.start <= after.start
+    and last <= after.start + after.touches.size
+    and every moment in after.start..=last {
+      identical(after.lived[moment - after.start], before.lived[moment - before.start])
+    }
 }
 
 // The foam's claims are about these few functions, so nothing in the world may go around them.
@@ -43,7 +86,9 @@ claim never uses Sheet.new except [world.start]
 claim never uses Air.new except [world.start]
 claim never uses Films.new except [world.start]
 
-fn History.new(first: World) -> History { History { saved: [first], newest: first } }
+fn History.new(first: World) -> History {
+  History { saved: [first], newest: first, lived: proof_only([first]) }
+}
 
 // `aspect` is the canvas's width over its height.
 export fn start(seed: u32, aspect: F32) -> History { History(world.start(seed, aspect)) }
@@ -51,15 +96,40 @@ export fn start(seed: u32, aspect: F32) -> History { History(world.start(seed, a
 // Takes a step, unless it's paused and the pointer isn't pressing. At an earlier moment, only a
 // press inside the frame counts, and it discards the future. Returns whether the foam felt a touch.
 export fn step(edit history: History, touch: Touch?, is_paused: Bool) -> Bool {
+  claim history.shown == old history.shown + if result or not is_paused { 1 } else { 0 }
+
+  // Only a touch discards anything, and then just what's later than the moment shown.
+  claim keeps_moments(
+    old history,
+    history,
+    if result { old history.shown } else { old history.end() },
+  )
+  claim if result { touch is not none and history.end() == history.shown }
+  claim if not result { history.end() == max(old history.end(), history.shown) }
+
+  // No moment drops off before it's five minutes old, and none is kept for a second longer.
+  claim history.start == old history.start or history.end() - history.start >= 5 * 60 * 60
+  claim if old history.touches.size < 301 * 60 { history.touches.size < 301 * 60 }
+
   felt = history.feel(touch)
   if is_paused and felt is none { return false }
   if felt is not none { history.discard_future() }
-  if history.earlier is none { history.live(felt) } else { history.replay() }
+  if history.earlier is none {
+    history.live(felt)
+    if history.saved.size > seconds_kept + 1 { history.drop_oldest_second() }
+  } else {
+    history.replay()
+  }
+
   felt is not none
 }
 
 // A moment that has been discarded or has dropped off can't be shown, so the nearest one is.
 export fn go_to(edit history: History, moment: Int) {
+  claim if old history.start <= moment <= old history.end() { history.shown == moment }
+  claim history.start == old history.start and identical(history.lived, old history.lived)
+  claim identical(history.bursts, old history.bursts)
+
   goal = moment.clamp(history.start, history.end())
   if goal == history.end() {
     (history.earlier, history.shown) = (none, goal)
@@ -85,7 +155,11 @@ export fn look_at(history: History, awaited: Burst?) -> Snapshot {
   seen
 }
 
-export fn take_census(history: History) -> Census { world.take_census(history.showing()) }
+export fn take_census(history: History) -> Census {
+  claim result.held + result.escaped == result.blown
+
+  world.take_census(history.showing())
+}
 
 export fn timeline_of(history: History) -> Timeline {
   Timeline {
@@ -99,6 +173,8 @@ export fn timeline_of(history: History) -> Timeline {
 fn History.end(self) -> Size { @start + @touches.size }
 
 fn History.showing(self) -> read World {
+  claim identical(result, @lived[@shown - @start])
+
   if @earlier is some(past) { past } else { @newest }
 }
 
@@ -116,32 +192,48 @@ fn History.feel(edit self, touch: Touch?) -> Touch? {
 }
 
 fn History.discard_future(edit self) {
+  claim @start == old @start and @shown == old @shown and @earlier is none
+  claim keeps_moments(old self, self, @shown)
+
   @newest = @earlier.take() else return
   @touches.truncate(@shown - @start)
+  @lived = proof_only(@lived[..=@touches.size])
   @saved.truncate(@touches.size / steps_per_second + 1)
   @bursts.retain(burst => burst.moment <= @shown)
 }
 
 fn History.live(edit self, touch: Touch?) {
+  require @earlier is none
+  claim @start == old @start and @shown == old @shown + 1 and @earlier is none
+  claim keeps_moments(old self, self, old @shown)
+
   @shown += 1
   @touches.push(touch)
   if world.step(edit @newest, touch) is some(rupture) {
     @bursts.push(Burst { moment: @shown, rupture })
   }
 
+  @lived = proof_only(@lived + [@newest])
   if @touches.size % steps_per_second == 0 { @saved.push(@newest) }
-  if @saved.size > seconds_kept + 1 { @drop_oldest_second() }
 }
 
 fn History.drop_oldest_second(edit self) {
+  require @shown >= @start + steps_per_second
+  claim @start == old @start + 60 and @shown == old @shown and @end() == old @end()
+  claim keeps_moments(old self, self, @end())
+
   @saved.remove_range(0, 1)
   @touches.remove_range(0, steps_per_second)
+  @lived = proof_only(@lived[steps_per_second..])
   @start += steps_per_second
   @bursts.retain(burst => burst.moment > @start)
 }
 
 fn History.replay(edit self) {
+  require @earlier is not none
+  claim @start == old @start and @shown == old @shown + 1 and identical(@lived, old @lived)
+
   if edit @earlier is some(past) { world.step(edit past, @touches[@shown - @start]) }
   @shown += 1
-  if @shown == @end() { @earlier = none }
+  if @shown == @start + @touches.size { @earlier = none }
 }
