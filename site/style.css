@@ -43,6 +43,9 @@ hgroup p { margin: 0; font-size: 0.8rem; white-space: nowrap; }
 
 footer { display: flex; flex-wrap: wrap; justify-content: center; gap: 0.4rem 1rem; padding: 0 0.5rem 0.7rem; }
 
+/* Play is as wide as Pause, so that the row wraps in the same place and the frame holds still. */
+.playback :first-child > span { min-width: 2.9em; }
+
 /* The slider fills the whole strip, ages and all, which makes it an easy target for a finger. */
 .timeline { --thumb: 1rem; position: relative; flex: 0 0 100%; height: 2.25rem; margin-bottom: -0.2rem; }
 .timeline::before { content: ""; position: absolute; inset: calc(0.7rem - 2px) calc(var(--thumb) / 2) auto; height: 4px; border-radius: 2px; background: #5d5340; }
