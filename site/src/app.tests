@@ -2,11 +2,12 @@
 // world too, to learn where things should be in the picture.
 import shading { Vec2, direction, vec2 }
 import test_tabs { BrowserTab, TestColor, css, open_blank_tab, open_tab, wait }
+import ./blower { Switch }
 import ./framing
 import ./hand { Tool, Touch }
 import ./looks { Look }
 import ./snapshot { Snapshot }
-import ./world
+import ./world { Input }
 
 pub data Scene { tab: BrowserTab, canvas_size: Vec2, first: Snapshot }
 pub data Totals { bubbles: Int, held: Int, escaped: Int, blown: Int }
@@ -29,7 +30,8 @@ pub fn open_paused(width: Int = 1060, height: Int = 534, has_touch_screen: Bool 
   redraw(tab)
   box = tab.bounding_box(css("canvas"))
   canvas_size = vec2(F32(box.width), F32(box.height)).map(shading.round)
-  Scene { tab, canvas_size, first: world.look_at(world.start(1, canvas_size.x / canvas_size.y)) }
+  first = world.look_at(world.start(1, canvas_size.x / canvas_size.y, Switch()))
+  Scene { tab, canvas_size, first }
 }
 
 // Drawing is slow in a test, so it's only on for the frames that are looked at.
@@ -87,9 +89,9 @@ fn thrice_each(places: [Vec2]) -> List<Vec2> { places.flat_map(place => List.fil
 
 // The world as the page should have it after one press, which is at each place for a step.
 pub fn Scene.twin_after(self, tool: Tool, places: [Vec2]) -> world.World {
-  var twin = world.start(1, @canvas_size.x / @canvas_size.y)
+  var twin = world.start(1, @canvas_size.x / @canvas_size.y, Switch())
   for index, place in places {
-    world.step(edit twin, Touch { tool, place, is_new: index == 0 })
+    world.step(edit twin, Input { touch: Touch { tool, place, is_new: index == 0 } })
   }
 
   twin
@@ -348,7 +350,7 @@ test "no tap is lost at any speed, even if several come between two frames" with
       place = vec2(40.5 + F32(column) * 90 + F32(row) * 30, scene.first.size().y - 20.5)
       scene.press(place)
       scene.tab.pointer_up()
-      world.step(edit twin, Touch { tool: :pop, place, is_new: true })
+      world.step(edit twin, Input { touch: Touch { tool: :pop, place, is_new: true } })
     }
 
     expect scene.figures() == Totals.of(twin)
@@ -369,7 +371,7 @@ test "the keys choose a speed, which sets how many steps the same foam takes" wi
     scene.tab.press("k")
     wait(200ms)
     scene.tab.press("k")
-    for _ in 0..steps { world.step(edit twin, none) }
+    for _ in 0..steps { world.step(edit twin, Input {}) }
     expect scene.figures() == Totals.of(twin)
   }
 }

@@ -1,5 +1,5 @@
 // Someone who blows through straws at the bottom of the frame until it's full, then watches the
-// foam until enough of it has burst, and then starts again.
+// foam until enough of it has burst, and then starts again. The viewer can switch the straws off.
 import math { tau }
 import random { Rng }
 import shading { Vec2, direction, mix, sin, vec2 }
@@ -15,6 +15,15 @@ const air_per_step = 5 * cell_area
 // The straws reach far enough in that their bubbles don't stick to the floor.
 const raised_height: F32 = 13
 const lowered_height: F32 = -3
+
+// It counts its flips, so that the blower notices even if it goes off and on between two steps.
+pub type Switch { flips: Size = 0 }
+
+pub fn Switch.new() -> Switch { Switch {} }
+
+pub fn Switch.is_on(self) -> Bool { @flips % 2 == 0 }
+
+pub fn Switch.flipped(self) -> Switch { Switch { flips: @flips + 1 } }
 
 // A bubble that's still being blown.
 pub data Breath { bubble: Handle, air_left: Int }
@@ -37,10 +46,12 @@ pub type Straw { pub readonly tip: Vec2 = Vec2.zero(), hue: F32 = 0, breath: Bre
 
 pub fn Straw.dye(self) -> Dye { direction(@hue) }
 
-// `seconds` only counts the time spent blowing, and `height` is that of the straws' tips.
+// `seconds` only counts the time spent blowing, and `height` is that of the straws' tips. `switch`
+// is as it stood in the last step.
 pub type Blower {
   pub readonly straws: List<Straw>,
   pub readonly is_blowing: Bool = true,
+  pub readonly switch: Switch = Switch(),
   first_hue: F32,
   seconds: F32 = 0,
   height: F32 = raised_height,
@@ -55,8 +66,10 @@ pub fn Blower.hue(self, across: F32, seconds_ago: F32 = 0) -> F32 {
   @first_hue + across * 2.2 + (@seconds - seconds_ago) * 0.09
 }
 
-pub fn Blower.step(edit self, edit foam: Foam, edit rng: Rng) {
-  @is_blowing = foam.fullness() < if @is_blowing { full } else { sunken }
+pub fn Blower.step(edit self, switch: Switch, edit foam: Foam, edit rng: Rng) {
+  was_flipped = replace(edit @switch, switch) != switch
+  wanted = if @is_blowing or was_flipped { full } else { sunken }
+  @is_blowing = switch.is_on() and foam.fullness() < wanted
   if @is_blowing { @seconds += 1.0 / 60 }
   @height = mix(@height, if @is_blowing { raised_height } else { lowered_height }, 0.05)
 
@@ -66,6 +79,7 @@ pub fn Blower.step(edit self, edit foam: Foam, edit rng: Rng) {
     hue = @hue(across)
     edit straw = @straws[index]
     (straw.tip, straw.hue) = (foam.sheet.size() * vec2(across, 1) - vec2(0, @height), hue)
+    if was_flipped { straw.breath = none }
     if @is_blowing and @height > 0 { straw.blow(edit foam, edit rng) } else { straw.breath = none }
   }
 }

@@ -4,7 +4,7 @@ test "the blower fills the frame, rests, and starts again once the foam has sunk
   var rng = random.new(1), foam = Foam(80, 50)
   var blower = Blower(edit rng)
   for _ in 0..600 {
-    blower.step(edit foam, edit rng)
+    blower.step(Switch(), edit foam, edit rng)
     foam.step(edit rng)
   }
 
@@ -12,13 +12,13 @@ test "the blower fills the frame, rests, and starts again once the foam has sunk
 
   blown = foam.air.blown
   for bubble in bubble_ids {
-    blower.step(edit foam, edit rng)
+    blower.step(Switch(), edit foam, edit rng)
     expect not blower.is_blowing and foam.air.blown == blown
     foam.pop(bubble)
     if foam.fullness() < 0.72 { break }
   }
 
-  for _ in 0..60 { blower.step(edit foam, edit rng) }
+  for _ in 0..60 { blower.step(Switch(), edit foam, edit rng) }
   expect blower.is_blowing and foam.air.blown > blown
 }
 
@@ -30,4 +30,86 @@ test "a straw stops blowing when its bubble is popped, even if another is starte
   blown = foam.air.blown
   expect not breath.blow(edit foam)
   expect foam.air.blown == blown
+}
+
+const off = Switch().flipped()
+const on_again = off.flipped()
+
+type Rig { foam: Foam, blower: Blower, rng: Rng }
+
+fn Rig.new() -> Rig {
+  var rng = random.new(1)
+  blower = Blower(edit rng)
+  Rig { foam: Foam(80, 50), blower, rng }
+}
+
+fn Rig.run(edit self, switch: Switch, steps: Int) {
+  for _ in 0..steps {
+    @blower.step(switch, edit @foam, edit @rng)
+    @foam.step(edit @rng)
+  }
+}
+
+fn Rig.pop_below(edit self, fullness: F32) {
+  for bubble in @foam.bubbles() {
+    if @foam.fullness() >= fullness { @foam.pop(bubble) }
+  }
+}
+
+fn Rig.is_down(self) -> Bool { @blower.straws.all(straw => straw.tip.y > 50) }
+
+test "switched off, the straws let go of their bubbles, sink, and stay down in an empty frame" {
+  var rig = Rig()
+  rig.run(Switch(), 20)
+  expect rig.blower.straws.any(straw => straw.breath is not none) and not rig.is_down()
+
+  before = copy rig.foam
+  rig.blower.step(off, edit rig.foam, edit rig.rng)
+  expect rig.foam == before and rig.blower.straws.all(straw => straw.breath is none)
+  rig.run(off, 60)
+  expect rig.is_down() and rig.foam.air.total() == before.air.total()
+
+  rig.pop_below(0)
+  rig.run(off, 600)
+  expect rig.is_down() and rig.foam.bubbles().is_empty() and rig.foam.air.blown == before.air.blown
+}
+
+test "switched on again, they fill the frame at once, and then wait for the foam to sink" {
+  var rig = Rig()
+  rig.run(Switch(), 600)
+  rig.pop_below(0.9)
+  rig.run(Switch(), 60)
+  expect rig.is_down() and rig.foam.fullness() > 0.75
+
+  // While the page is paused, no step sees them off.
+  rig.run(off, each(0, 1, 60))
+  rig.run(on_again, 30)
+  expect not rig.is_down()
+  rig.run(on_again, 400)
+  expect rig.is_down() and rig.foam.fullness() > 0.99
+
+  rig.pop_below(0.9)
+  rig.run(on_again, 60)
+  expect rig.is_down()
+  rig.pop_below(0.7)
+  rig.run(on_again, 30)
+  expect not rig.is_down()
+}
+
+test "switched on under a full frame, they stay down" {
+  var rig = Rig()
+  rig.run(Switch(), 600)
+  blown = rig.foam.air.blown
+  rig.run(off, 10)
+  rig.run(on_again, 60)
+  expect rig.is_down() and rig.foam.air.blown == blown
+}
+
+test "going off and on between two steps still lets go of the half-blown bubbles" {
+  var rig = Rig()
+  rig.run(Switch(), 20)
+  held = rig.blower.straws.filter_map(straw => straw.breath?.bubble)
+  rig.run(on_again, 1)
+  expect not held.is_empty()
+  expect not rig.blower.straws.any(straw => straw.breath is some(now) and held.has(now.bubble))
 }

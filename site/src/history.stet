@@ -2,6 +2,7 @@
 //
 // The world is saved at each whole second, with what the pointer did in each step. Any other moment
 // is lived again from those.
+import ./blower { Switch }
 import ./census { Census }
 import ./drops
 import ./foam/air { Air }
@@ -11,7 +12,7 @@ import ./foam/sheet { Sheet }
 import ./hand { Hand, Touch }
 import ./snapshot { Snapshot, Spotlight }
 import ./timeline { Burst, Timeline }
-import ./world { World, steps_per_second }
+import ./world { Input, World, steps_per_second }
 
 const seconds_kept = 5 * 60
 
@@ -53,13 +54,13 @@ pub unique type History {
 
 spec fn stepped(before: World, touch: Touch?) -> World {
   var after = before
-  _ = world.step(edit after, touch)
+  _ = world.step(edit after, Input { touch })
   after
 }
 
 spec fn rupture_in(before: World, touch: Touch?) -> Rupture? {
   var after = before
-  rupture = world.step(edit after, touch)
+  rupture = world.step(edit after, Input { touch })
   rupture
 }
 
@@ -91,7 +92,7 @@ fn History.new(first: World) -> History {
 }
 
 // `aspect` is the canvas's width over its height.
-export fn start(seed: u32, aspect: F32) -> History { History(world.start(seed, aspect)) }
+export fn start(seed: u32, aspect: F32) -> History { History(world.start(seed, aspect, Switch())) }
 
 // Takes a step, unless it's paused and the pointer isn't pressing. At an earlier moment, only a
 // press inside the frame counts, and it discards the future. Returns whether the foam felt a touch.
@@ -209,7 +210,7 @@ fn History.live(edit self, touch: Touch?) {
 
   @shown += 1
   @touches.push(touch)
-  if world.step(edit @newest, touch) is some(rupture) {
+  if world.step(edit @newest, Input { touch }) is some(rupture) {
     @bursts.push(Burst { moment: @shown, rupture })
   }
 
@@ -233,7 +234,10 @@ fn History.replay(edit self) {
   require @earlier is not none
   claim @start == old @start and @shown == old @shown + 1 and identical(@lived, old @lived)
 
-  if edit @earlier is some(past) { world.step(edit past, @touches[@shown - @start]) }
+  if edit @earlier is some(past) {
+    world.step(edit past, Input { touch: @touches[@shown - @start] })
+  }
+
   @shown += 1
   if @shown == @start + @touches.size { @earlier = none }
 }

@@ -221,6 +221,6 @@ test "it always shows the moment that a list of all the moments would" (acts: [A
 
 fn after(take before: World, touch: Touch?) -> World {
   var next = before
-  world.step(edit next, touch)
+  world.step(edit next, Input { touch })
   next
 }

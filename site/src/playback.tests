@@ -5,7 +5,7 @@ import ./app { Scene, Totals, open_paused, redraw }
 import ./draw/outlines { lowered }
 import ./history
 import ./timeline { age }
-import ./world
+import ./world { Input }
 
 const warning = "This is the past. Using a tool discards all that's later."
 
@@ -176,7 +176,7 @@ test "the arrows pause, repeat when held, and show each stop as it was" with tes
   var twin = scene.twin_after(:pop, []), stops = List<Totals>()
   for _ in 0..=3 {
     stops.push(Totals.of(twin))
-    for _ in 0..60 { world.step(edit twin, none) }
+    for _ in 0..60 { world.step(edit twin, Input {}) }
   }
 
   // The slider has keys of its own, which mustn't act as well.

@@ -1,7 +1,7 @@
-// Everything that moves, at one moment. Its next moment depends only on this one and the pointer.
+// Everything that moves, at one moment. Its next moment depends only on this one and an `Input`.
 import random { Rng }
 import shading { Vec2, sin, sqrt, vec2 }
-import ./blower { Blower, Breath }
+import ./blower { Blower, Breath, Switch }
 import ./census { Census }
 import ./drops { Drop }
 import ./foam/foam { Foam, Rupture }
@@ -27,30 +27,34 @@ pub type World {
   steps: Size = 0,
 }
 
+// What the viewer does in one step: the pointer's touch, and how the straws' switch stands.
+pub data Input { touch: Touch? = none, switch: Switch = Switch() }
+
 // `aspect` is the canvas's width over its height.
-pub fn start(seed: u32, aspect: F32) -> World {
+pub fn start(seed: u32, aspect: F32, switch: Switch) -> World {
   height = sqrt(picture_area / aspect.clamp(0.5, 3.5))
   size = vec2(picture_area / height, height) - framing.surround
   foam = Foam(size.x.to_int_clamped(8, 1024), size.y.to_int_clamped(8, 1024))
   var rng = random.new(seed)
   blower = Blower(edit rng)
   var world = World { foam, blower, rng }
-  world.lather()
+  world.lather(switch)
   world
 }
 
-pub fn step(edit world: World, touch: Touch?) -> ignorable Rupture? {
+pub fn step(edit world: World, input: Input) -> ignorable Rupture? {
   // Only the pointer can pop a bubble whose walls are sound, and only with the pin.
   claim Foam.burst called
-    or touch?.tool == Tool.pop
+    or input.touch?.tool == Tool.pop
     or world.foam.air.escaped == old world.foam.air.escaped
 
+  Input { touch, switch } = input
   if touch is some(held) { world.hand.press(held, edit world.foam, edit world.rng) }
   if touch is some(Touch { tool: :wet, place, .. }) and world.foam.sheet.contains(place) {
     spray.sprinkle(edit world.specks, place, edit world.rng)
   }
 
-  world.blower.step(edit world.foam, edit world.rng)
+  world.blower.step(switch, edit world.foam, edit world.rng)
   rupture = world.foam.step(edit world.rng)
   drops.step(edit world.drops, edit world.foam, edit world.rng)
   spray.step(edit world.specks, world.foam.take_shreds(), edit world.rng)
@@ -85,7 +89,7 @@ pub fn World.places_before(self, rupture: Rupture) -> List<Vec2> {
 pub fn World.is_reached_by(self, touch: Touch) -> Bool { touch.reaches(@foam.sheet) }
 
 // Blows a heap of suds, with a few bubbles still falling on it, so that the frame is never bare.
-fn World.lather(edit self) {
+fn World.lather(edit self, switch: Switch) {
   var breaths = List<Breath>()
   for _ in 0..230 {
     (across, up) = @rng.float32_pair()
@@ -98,6 +102,6 @@ fn World.lather(edit self) {
 
   for _ in 0..60 {
     for edit breath in breaths { _ = breath.blow(edit @foam) }
-    step(edit self, none)
+    step(edit self, Input { switch })
   }
 }

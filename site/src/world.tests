@@ -4,10 +4,16 @@ import ./hand { Tool }
 
 test "a world starts partly full, in a frame of the window's shape" {
   aspect: F32 = each(0.6, 2.0)
-  foam = start(1, aspect).foam
+  foam = start(1, aspect, Switch()).foam
   picture = foam.sheet.size() + framing.surround
   expect (picture.x / picture.y).is_near(aspect, 0.03)
   expect 0.25 < foam.fullness() < 0.6
+}
+
+test "with the straws off, a world still starts with a heap of suds, and they're already down" {
+  world = start(1, each(0.6, 2.0), Switch().flipped())
+  expect 0.25 < world.foam.fullness() < 0.6
+  expect world.blower.straws.all(straw => straw.tip.y > world.foam.sheet.size().y)
 }
 
 pub fn small_world(width: Span, height: Span) -> World {
@@ -35,7 +41,7 @@ pub fn likeness(world: World) -> Likeness {
 // The deadline is the world's age in seconds.
 fn run_until(edit world: World, deadline: Int, is_done: fn(World) -> Bool) {
   while not is_done(world) {
-    step(edit world, none)
+    step(edit world, Input {})
     expect world.steps < deadline * steps_per_second
   }
 }
@@ -69,7 +75,8 @@ test "whatever the pointer does, air stays with a bubble and only the pin lets i
     for tick in 0..3 {
       escaped = world.foam.air.escaped
       is_any_thin = world.foam.films.walls.any((_, film) => film.wetness() < 0.06)
-      step(edit world, Touch { tool: gesture.tool, place, is_new: gesture.is_new and tick == 0 })
+      touch = Touch { tool: gesture.tool, place, is_new: gesture.is_new and tick == 0 }
+      step(edit world, Input { touch })
       expect gesture.tool == :pop or is_any_thin or world.foam.air.escaped == escaped
     }
 
