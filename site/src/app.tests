@@ -30,7 +30,7 @@ pub fn open_paused(width: Int = 1060, height: Int = 534, has_touch_screen: Bool 
   redraw(tab)
   box = tab.bounding_box(css("canvas"))
   canvas_size = vec2(F32(box.width), F32(box.height)).map(shading.round)
-  first = world.look_at(world.start(1, canvas_size.x / canvas_size.y, Switch()))
+  first = world.look_at(world.start(1, canvas_size.x / canvas_size.y, Switch {}))
   Scene { tab, canvas_size, first }
 }
 
@@ -89,7 +89,7 @@ fn thrice_each(places: [Vec2]) -> List<Vec2> { places.flat_map(place => List.fil
 
 // The world as the page should have it after one press, which is at each place for a step.
 pub fn Scene.twin_after(self, tool: Tool, places: [Vec2]) -> world.World {
-  var twin = world.start(1, @canvas_size.x / @canvas_size.y, Switch())
+  var twin = world.start(1, @canvas_size.x / @canvas_size.y, Switch {})
   for index, place in places {
     world.step(edit twin, Input { touch: Touch { tool, place, is_new: index == 0 } })
   }

@@ -17,9 +17,7 @@ const raised_height: F32 = 13
 const lowered_height: F32 = -3
 
 // It counts its flips, so that the blower notices even if it goes off and on between two steps.
-pub type Switch { flips: Size = 0 }
-
-pub fn Switch.new() -> Switch { Switch {} }
+pub data Switch { flips: Size = 0 }
 
 pub fn Switch.is_on(self) -> Bool { @flips % 2 == 0 }
 
@@ -51,7 +49,7 @@ pub fn Straw.dye(self) -> Dye { direction(@hue) }
 pub type Blower {
   pub readonly straws: List<Straw>,
   pub readonly is_blowing: Bool = true,
-  pub readonly switch: Switch = Switch(),
+  pub readonly switch: Switch = Switch {},
   first_hue: F32,
   seconds: F32 = 0,
   height: F32 = raised_height,

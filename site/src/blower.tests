@@ -4,7 +4,7 @@ test "the blower fills the frame, rests, and starts again once the foam has sunk
   var rng = random.new(1), foam = Foam(80, 50)
   var blower = Blower(edit rng)
   for _ in 0..600 {
-    blower.step(Switch(), edit foam, edit rng)
+    blower.step(Switch {}, edit foam, edit rng)
     foam.step(edit rng)
   }
 
@@ -12,13 +12,13 @@ test "the blower fills the frame, rests, and starts again once the foam has sunk
 
   blown = foam.air.blown
   for bubble in bubble_ids {
-    blower.step(Switch(), edit foam, edit rng)
+    blower.step(Switch {}, edit foam, edit rng)
     expect not blower.is_blowing and foam.air.blown == blown
     foam.pop(bubble)
     if foam.fullness() < 0.72 { break }
   }
 
-  for _ in 0..60 { blower.step(Switch(), edit foam, edit rng) }
+  for _ in 0..60 { blower.step(Switch {}, edit foam, edit rng) }
   expect blower.is_blowing and foam.air.blown > blown
 }
 
@@ -32,7 +32,7 @@ test "a straw stops blowing when its bubble is popped, even if another is starte
   expect foam.air.blown == blown
 }
 
-const off = Switch().flipped()
+const off = Switch {}.flipped()
 const on_again = off.flipped()
 
 type Rig { foam: Foam, blower: Blower, rng: Rng }
@@ -60,7 +60,7 @@ fn Rig.is_down(self) -> Bool { @blower.straws.all(straw => straw.tip.y > 50) }
 
 test "switched off, the straws let go of their bubbles, sink, and stay down in an empty frame" {
   var rig = Rig()
-  rig.run(Switch(), 20)
+  rig.run(Switch {}, 20)
   expect rig.blower.straws.any(straw => straw.breath is not none) and not rig.is_down()
 
   before = copy rig.foam
@@ -76,9 +76,9 @@ test "switched off, the straws let go of their bubbles, sink, and stay down in a
 
 test "switched on again, they fill the frame at once, and then wait for the foam to sink" {
   var rig = Rig()
-  rig.run(Switch(), 600)
+  rig.run(Switch {}, 600)
   rig.pop_below(0.9)
-  rig.run(Switch(), 60)
+  rig.run(Switch {}, 60)
   expect rig.is_down() and rig.foam.fullness() > 0.75
 
   // While the page is paused, no step sees them off.
@@ -98,7 +98,7 @@ test "switched on again, they fill the frame at once, and then wait for the foam
 
 test "switched on under a full frame, they stay down" {
   var rig = Rig()
-  rig.run(Switch(), 600)
+  rig.run(Switch {}, 600)
   blown = rig.foam.air.blown
   rig.run(off, 10)
   rig.run(on_again, 60)
@@ -107,7 +107,7 @@ test "switched on under a full frame, they stay down" {
 
 test "going off and on between two steps still lets go of the half-blown bubbles" {
   var rig = Rig()
-  rig.run(Switch(), 20)
+  rig.run(Switch {}, 20)
   held = rig.blower.straws.filter_map(straw => straw.breath?.bubble)
   rig.run(on_again, 1)
   expect not held.is_empty()

@@ -1,7 +1,7 @@
 // The foam's last five minutes. This runs as Wasm, and the page only sees snapshots of it.
 //
-// The world is saved at each whole second, with what the pointer did in each step. Any other moment
-// is lived again from those.
+// The world is saved at each whole second, with what the pointer did and how the straws' switch
+// stood in each step. Any other moment is lived again from those.
 import ./blower { Switch }
 import ./census { Census }
 import ./drops
@@ -16,13 +16,13 @@ import ./world { Input, World, steps_per_second }
 
 const seconds_kept = 5 * 60
 
-// - `saved` has the world at each whole second from `start`, and `touches` an item for each step.
+// - `saved` has the world at each whole second from `start`, and `inputs` an item for each step.
 // - `earlier` is the world at the moment `shown`, unless that's the newest.
 // - `missed` is the pointer's latest touch, if the foam didn't feel it.
 // - `lived` is only for the proofs. It has every moment from `start`, as it was the first time.
 pub unique type History {
   saved: List<World>,
-  touches: List<Touch?> = [],
+  inputs: List<Input> = [],
   newest: World,
   earlier: World? = none,
   start: Size = 0,
@@ -31,43 +31,43 @@ pub unique type History {
   missed: Touch? = none,
   lived: ProofOnly<List<World>>,
 }
-  claim @start % 60 == 0 and @start <= @shown <= @start + @touches.size
-  claim @lived.size == @touches.size + 1 and @saved.size == @touches.size / 60 + 1
+  claim @start % 60 == 0 and @start <= @shown <= @start + @inputs.size
+  claim @lived.size == @inputs.size + 1 and @saved.size == @inputs.size / 60 + 1
   // Each moment is one step on from the one before, however it was reached.
-  claim every index in 0..@touches.size {
-    identical(@lived[index + 1], stepped(@lived[index], @touches[index]))
+  claim every index in 0..@inputs.size {
+    identical(@lived[index + 1], stepped(@lived[index], @inputs[index]))
   }
   claim every second in 0..@saved.size { identical(@saved[second], @lived[second * 60]) }
-  claim identical(@newest, @lived[@touches.size])
-  claim (@earlier is none) == (@shown == @start + @touches.size)
+  claim identical(@newest, @lived[@inputs.size])
+  claim (@earlier is none) == (@shown == @start + @inputs.size)
   claim if @earlier is some(past) { identical(past, @lived[@shown - @start]) }
   // There's a mark for each wall that burst by itself, at that very moment, and for nothing else.
   claim every burst in @bursts {
     before = burst.moment - @start - 1
-    0 <= before < @touches.size
-      and identical(rupture_in(@lived[before], @touches[before]), some(burst.rupture))
+    0 <= before < @inputs.size
+      and identical(rupture_in(@lived[before], @inputs[before]), some(burst.rupture))
   }
-  claim every index in 0..@touches.size {
-    rupture_in(@lived[index], @touches[index]) is none
+  claim every index in 0..@inputs.size {
+    rupture_in(@lived[index], @inputs[index]) is none
       or any burst in @bursts { burst.moment == @start + index + 1 }
   }
 
-spec fn stepped(before: World, touch: Touch?) -> World {
+spec fn stepped(before: World, input: Input) -> World {
   var after = before
-  _ = world.step(edit after, Input { touch })
+  _ = world.step(edit after, input)
   after
 }
 
-spec fn rupture_in(before: World, touch: Touch?) -> Rupture? {
+spec fn rupture_in(before: World, input: Input) -> Rupture? {
   var after = before
-  rupture = world.step(edit after, Input { touch })
+  rupture = world.step(edit after, input)
   rupture
 }
 
 // Those of the moments up to `last` that haven't dropped off are still there, and are as they were.
 spec fn keeps_moments(before: History, after: History, last: Int) -> Bool {
   before.start <= after.start
-    and last <= after.start + after.touches.size
+    and last <= after.start + after.inputs.size
     and every moment in after.start..=last {
       identical(after.lived[moment - after.start], before.lived[moment - before.start])
     }
@@ -92,11 +92,14 @@ fn History.new(first: World) -> History {
 }
 
 // `aspect` is the canvas's width over its height.
-export fn start(seed: u32, aspect: F32) -> History { History(world.start(seed, aspect, Switch())) }
+export fn start(seed: u32, aspect: F32, switch: Switch) -> History {
+  History(world.start(seed, aspect, switch))
+}
 
 // Takes a step, unless it's paused and the pointer isn't pressing. At an earlier moment, only a
-// press inside the frame counts, and it discards the future. Returns whether the foam felt a touch.
-export fn step(edit history: History, touch: Touch?, is_paused: Bool) -> Bool {
+// press inside the frame counts, and it discards the future. The switch is then as it stood at that
+// moment, whatever the input says. Returns whether the foam felt a touch.
+export fn step(edit history: History, input: Input, is_paused: Bool) -> Bool {
   claim history.shown == old history.shown + if result or not is_paused { 1 } else { 0 }
 
   // Only a touch discards anything, and then just what's later than the moment shown.
@@ -105,18 +108,19 @@ export fn step(edit history: History, touch: Touch?, is_paused: Bool) -> Bool {
     history,
     if result { old history.shown } else { old history.end() },
   )
-  claim if result { touch is not none and history.end() == history.shown }
+  claim if result { input.touch is not none and history.end() == history.shown }
   claim if not result { history.end() == max(old history.end(), history.shown) }
 
   // No moment drops off before it's five minutes old, and none is kept for a second longer.
   claim history.start == old history.start or history.end() - history.start >= 5 * 60 * 60
-  claim if old history.touches.size < 301 * 60 { history.touches.size < 301 * 60 }
+  claim if old history.inputs.size < 301 * 60 { history.inputs.size < 301 * 60 }
 
-  felt = history.feel(touch)
+  felt = history.feel(input.touch)
   if is_paused and felt is none { return false }
+  switch = history.past_switch() else input.switch
   if felt is not none { history.discard_future() }
   if history.earlier is none {
-    history.live(felt)
+    history.live(Input { touch: felt, switch })
     if history.saved.size > seconds_kept + 1 { history.drop_oldest_second() }
   } else {
     history.replay()
@@ -168,16 +172,20 @@ export fn timeline_of(history: History) -> Timeline {
     shown: history.shown,
     newest: history.end(),
     bursts: history.bursts,
+    switch: history.past_switch() else history.newest.switch(),
   }
 }
 
-fn History.end(self) -> Size { @start + @touches.size }
+fn History.end(self) -> Size { @start + @inputs.size }
 
 fn History.showing(self) -> read World {
   claim identical(result, @lived[@shown - @start])
 
   if @earlier is some(past) { past } else { @newest }
 }
+
+// How the switch was left at the moment shown, unless that's the newest.
+fn History.past_switch(self) -> Switch? { @inputs.get(@shown - @start)?.switch }
 
 // A press that began outside the frame at an earlier moment is new to the foam when it arrives.
 // Otherwise the hand would go on from wherever it was back then.
@@ -197,25 +205,25 @@ fn History.discard_future(edit self) {
   claim keeps_moments(old self, self, @shown)
 
   @newest = @earlier.take() else return
-  @touches.truncate(@shown - @start)
-  @lived = proof_only(@lived[..=@touches.size])
-  @saved.truncate(@touches.size / steps_per_second + 1)
+  @inputs.truncate(@shown - @start)
+  @lived = proof_only(@lived[..=@inputs.size])
+  @saved.truncate(@inputs.size / steps_per_second + 1)
   @bursts.retain(burst => burst.moment <= @shown)
 }
 
-fn History.live(edit self, touch: Touch?) {
+fn History.live(edit self, input: Input) {
   require @earlier is none
   claim @start == old @start and @shown == old @shown + 1 and @earlier is none
   claim keeps_moments(old self, self, old @shown)
 
   @shown += 1
-  @touches.push(touch)
-  if world.step(edit @newest, Input { touch }) is some(rupture) {
+  @inputs.push(input)
+  if world.step(edit @newest, input) is some(rupture) {
     @bursts.push(Burst { moment: @shown, rupture })
   }
 
   @lived = proof_only(@lived + [@newest])
-  if @touches.size % steps_per_second == 0 { @saved.push(@newest) }
+  if @inputs.size % steps_per_second == 0 { @saved.push(@newest) }
 }
 
 fn History.drop_oldest_second(edit self) {
@@ -224,7 +232,7 @@ fn History.drop_oldest_second(edit self) {
   claim keeps_moments(old self, self, @end())
 
   @saved.remove_range(0, 1)
-  @touches.remove_range(0, steps_per_second)
+  @inputs.remove_range(0, steps_per_second)
   @lived = proof_only(@lived[steps_per_second..])
   @start += steps_per_second
   @bursts.retain(burst => burst.moment > @start)
@@ -234,10 +242,7 @@ fn History.replay(edit self) {
   require @earlier is not none
   claim @start == old @start and @shown == old @shown + 1 and identical(@lived, old @lived)
 
-  if edit @earlier is some(past) {
-    world.step(edit past, Input { touch: @touches[@shown - @start] })
-  }
-
+  if edit @earlier is some(past) { world.step(edit past, @inputs[@shown - @start]) }
   @shown += 1
-  if @shown == @start + @touches.size { @earlier = none }
+  if @shown == @start + @inputs.size { @earlier = none }
 }

@@ -3,15 +3,22 @@ import ./hand { Tool }
 import ./world { Likeness, likeness, small_world }
 
 const second = steps_per_second
+const off = Switch {}.flipped()
 
 fn small_history() -> History { History(small_world(32, 32)) }
 
-fn play(edit history: History, steps: Int) {
-  for _ in 0..steps { _ = step(edit history, none, false) }
+fn play(edit history: History, steps: Int, switch: Switch = Switch {}) {
+  for _ in 0..steps { _ = step(edit history, Input { switch }, false) }
 }
 
-fn tap(edit history: History, tool: Tool, place: Vec2, is_paused: Bool = false) -> Bool {
-  step(edit history, Touch { tool, place, is_new: true }, is_paused)
+fn tap(
+  edit history: History,
+  tool: Tool,
+  place: Vec2,
+  is_paused: Bool = false,
+  switch: Switch = Switch {},
+) -> Bool {
+  step(edit history, Input { touch: Touch { tool, place, is_new: true }, switch }, is_paused)
 }
 
 fn seen(history: History) -> Likeness { likeness(history.showing()) }
@@ -77,10 +84,10 @@ test "a stroke from outside the frame changes the past when it arrives, along it
 
   // The pin was last at the middle of the frame, which this stroke mustn't start from.
   stroke = Touch { tool: :pop, place: end, is_new: true, came_from: outside }
-  expected = after(history.showing(), stroke)
+  expected = after(history.showing(), Input { touch: stroke })
   escaped = take_census(history).escaped
   expect not tap(edit history, :pop, outside, is_paused: true)
-  expect step(edit history, Touch { tool: :pop, place: end }, true)
+  expect step(edit history, Input { touch: Touch { tool: :pop, place: end } }, true)
   expect seen(history) == likeness(expected) and take_census(history).escaped > escaped
   expect span(history) == (0, 241, 241)
 }
@@ -90,8 +97,43 @@ test "only the pin counts as used when it jumps right across the frame" {
   go_to(edit history, second)
   tool = each(Tool.blow, Tool.wet)
   expect not tap(edit history, tool, vec2(-5, 28), is_paused: true)
-  expect not step(edit history, Touch { tool, place: vec2(40, 28) }, true)
+  expect not step(edit history, Input { touch: Touch { tool, place: vec2(40, 28) } }, true)
   expect span(history) == (0, 60, 300)
+}
+
+// The straws are switched off half a second in, with the frame far from full.
+fn switched_off() -> History {
+  var history = History(small_world(60, 40))
+  play(edit history, 30)
+  play(edit history, 90, switch: off)
+  history
+}
+
+test "playing on switches the straws as it did the first time, wherever the switch is now" {
+  var history = switched_off()
+  first_time = seen(history)
+  go_to(edit history, 0)
+  for moment in 0..120 {
+    expect timeline_of(history).switch.is_on() == (moment < 30)
+    play(edit history, 1, switch: if moment < 30 { off } else { off.flipped() })
+  }
+
+  expect seen(history) == first_time and span(history) == (0, 120, 120)
+}
+
+test "a tool at an earlier moment goes on with the switch as it stood then" {
+  var history = switched_off()
+  (moment, now, then) = each((29, off, Switch {}), (30, off.flipped(), off))
+  go_to(edit history, moment)
+  expect tap(edit history, :wet, vec2(16, 16), switch: now)
+  expect timeline_of(history).switch == then and span(history) == (0, moment + 1, moment + 1)
+}
+
+test "the switch makes no time pass while it's paused" {
+  var history = switched_off()
+  before = seen(history)
+  expect not step(edit history, Input { switch: off.flipped() }, true)
+  expect seen(history) == before and span(history) == (0, 120, 120)
 }
 
 test "it keeps five minutes, and what has dropped off stays gone when the past is changed" {
@@ -105,7 +147,7 @@ test "it keeps five minutes, and what has dropped off stays gone when the past i
   at_six = seen(history)
   play(edit history, 60 * second)
   expect span(history) == (7200, 25_200, 25_200)
-  expect (history.saved.size, history.touches.size) == (301, 18_000)
+  expect (history.saved.size, history.inputs.size) == (301, 18_000)
 
   go_to(edit history, 6 * 60 * second)
   expect seen(history) == at_six
@@ -184,29 +226,35 @@ test "a burst's mark drops off once the wall can't be seen before it" {
 type Coordinate = Int where -3 <= it <= 22
 type Count = Int where 1 <= it <= 70
 type Percent = Int where 0 <= it <= 100
-type Act = play(Count) | go(Percent) | tap(Tool, Coordinate, Coordinate, is_paused: Bool)
+type Act = play(Count) | go(Percent) | tap(Tool, Coordinate, Coordinate, is_paused: Bool) | flip
 
 // The model keeps every moment whole, and never lives one twice.
 test "it always shows the moment that a list of all the moments would" (acts: [Act; 12]) {
   set_time_limit(4m)
   var history = History(small_world(20, 20)), moments: List<World> = [small_world(20, 20)], now = 0
+  var switch = Switch {}
   for act in acts {
     match act {
       :play(steps) => {
-        play(edit history, steps)
+        play(edit history, steps, switch: switch)
         now += steps
-        while moments.size <= now { moments.push(after(moments[moments.size - 1], none)) }
+        while moments.size <= now {
+          moments.push(after(moments[moments.size - 1], Input { switch }))
+        }
       }
+      :flip => switch = switch.flipped()
       :go(percent) => {
         now = (moments.size - 1) * percent / 100
         go_to(edit history, now)
       }
       :tap(tool, x, y, is_paused) => {
         place = vec2(F32(x), F32(y))
-        _ = tap(edit history, tool, place, is_paused: is_paused)
+        _ = tap(edit history, tool, place, is_paused: is_paused, switch: switch)
         if now == moments.size - 1 or (0 <= x < 20 and 0 <= y < 20) {
+          if moments.get(now + 1) is some(next) { switch = next.switch() }
           moments.truncate(now + 1)
-          moments.push(after(moments[now], Touch { tool, place, is_new: true }))
+          touch = Touch { tool, place, is_new: true }
+          moments.push(after(moments[now], Input { touch, switch }))
           now += 1
         } else if not is_paused {
           now += 1
@@ -219,8 +267,8 @@ test "it always shows the moment that a list of all the moments would" (acts: [A
   }
 }
 
-fn after(take before: World, touch: Touch?) -> World {
+fn after(take before: World, input: Input) -> World {
   var next = before
-  world.step(edit next, Input { touch })
+  world.step(edit next, input)
   next
 }

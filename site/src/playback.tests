@@ -2,6 +2,7 @@
 import shading { Vec2, vec2 }
 import test_tabs { TestColor, becomes_true, browser_only, css, role, wait }
 import ./app { Scene, Totals, open_paused, redraw }
+import ./blower { Switch }
 import ./draw/outlines { lowered }
 import ./history
 import ./timeline { age }
@@ -301,8 +302,8 @@ test "on a phone, Last burst rings a wall, which is drawn as embers in every tin
   set_time_limit(30m)
   scene = open_hurried(width: 320, height: 640)
   tab = scene.tab
-  var twin = history.start(1, scene.canvas_size.x / scene.canvas_size.y)
-  while history.timeline_of(twin).bursts.is_empty() { _ = history.step(edit twin, none, false) }
+  var twin = history.start(1, scene.canvas_size.x / scene.canvas_size.y, Switch {})
+  while history.timeline_of(twin).bursts.is_empty() { _ = history.step(edit twin, Input {}, false) }
   burst = history.timeline_of(twin).bursts[0]
   tab.click("Play")
   expect becomes_true(1m, () => tab.is_enabled("Last burst"))

@@ -3,6 +3,7 @@ import browser
 import gpu
 import graphics
 import shading { Vec2, vec2 }
+import ./blower { Switch }
 import ./census { Census }
 import ./controls
 import ./cues { Press }
@@ -13,6 +14,7 @@ import ./history { History }
 import ./pace { Pace }
 import ./playback
 import ./timeline { Burst }
+import ./world { Input }
 
 // Figures that changed on every frame couldn't be read.
 const census_ms = 250.0
@@ -85,7 +87,7 @@ type Show {
 }
 
 fn Show.new(aspect: F32) -> Show {
-  started = history.start(controls.seed, aspect)
+  started = history.start(controls.seed, aspect, Switch {})
   Show { sheet_size: history.look_at(started, none).size(), history: started }
 }
 
@@ -99,7 +101,8 @@ fn Show.advance(edit self, elapsed_ms: F64) {
     }
 
     if not @pace.take_step(Clock.monotonic() - began, playback.is_urgent()) { break }
-    is_felt = history.step(edit @history, next_touch(@sheet_size), playback.is_paused)
+    input = Input { touch: next_touch(@sheet_size) }
+    is_felt = history.step(edit @history, input, playback.is_paused)
     if is_felt or not playback.is_paused { @note_move(is_felt) }
   }
 }

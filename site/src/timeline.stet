@@ -1,13 +1,20 @@
 // The part of the foam's life that can be gone back to. A moment is a number of steps since 0:00.
+import ./blower { Switch }
 import ./foam/foam { Rupture }
 import ./world { steps_per_second }
 
 // Its moment is the first at which the wall has gone.
 pub data Burst { key moment: Size, rupture: Rupture }
 
-// The bursts are those that can still be watched, in order.
-pub data Timeline { start: Size = 0, shown: Size = 0, newest: Size = 0, bursts: List<Burst> = [] }
-  where start <= shown <= newest and start % steps_per_second == 0
+// The bursts are those that can still be watched, in order. `switch` is as it was for the step
+// after the moment shown, or for the last step if that's the newest.
+pub data Timeline {
+  start: Size = 0,
+  shown: Size = 0,
+  newest: Size = 0,
+  bursts: List<Burst> = [],
+  switch: Switch = Switch {},
+} where start <= shown <= newest and start % steps_per_second == 0
 
 pub fn Timeline.is_past(self) -> Bool { @shown < @newest }
 

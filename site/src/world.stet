@@ -28,7 +28,7 @@ pub type World {
 }
 
 // What the viewer does in one step: the pointer's touch, and how the straws' switch stands.
-pub data Input { touch: Touch? = none, switch: Switch = Switch() }
+pub data Input { touch: Touch? = none, switch: Switch = Switch {} }
 
 // `aspect` is the canvas's width over its height.
 pub fn start(seed: u32, aspect: F32, switch: Switch) -> World {
@@ -85,6 +85,8 @@ pub fn take_census(world: World) -> Census { Census.of(world.foam) }
 pub fn World.places_before(self, rupture: Rupture) -> List<Vec2> {
   snapshot.places_before(@foam, rupture)
 }
+
+pub fn World.switch(self) -> Switch { @blower.switch }
 
 pub fn World.is_reached_by(self, touch: Touch) -> Bool { touch.reaches(@foam.sheet) }
 

@@ -4,14 +4,14 @@ import ./hand { Tool }
 
 test "a world starts partly full, in a frame of the window's shape" {
   aspect: F32 = each(0.6, 2.0)
-  foam = start(1, aspect, Switch()).foam
+  foam = start(1, aspect, Switch {}).foam
   picture = foam.sheet.size() + framing.surround
   expect (picture.x / picture.y).is_near(aspect, 0.03)
   expect 0.25 < foam.fullness() < 0.6
 }
 
 test "with the straws off, a world still starts with a heap of suds, and they're already down" {
-  world = start(1, each(0.6, 2.0), Switch().flipped())
+  world = start(1, each(0.6, 2.0), Switch {}.flipped())
   expect 0.25 < world.foam.fullness() < 0.6
   expect world.blower.straws.all(straw => straw.tip.y > world.foam.sheet.size().y)
 }
