@@ -46,8 +46,15 @@ footer { display: flex; flex-wrap: wrap; justify-content: center; gap: 0.4rem 1r
 /* Play is as wide as Pause, so that the row wraps in the same place and the frame holds still. */
 .playback :first-child > span { min-width: 2.9em; }
 
+/* The straws' switch is beside the timeline, since a longer row of buttons would wrap sooner. That
+   would change the frame's shape, and with it the foam's life. */
+.under-frame { display: flex; flex: 0 0 100%; gap: 0.4rem; height: 2.25rem; margin-bottom: -0.2rem; }
+.straws { flex: none; height: 2rem; min-height: 0; }
+.straws[aria-pressed=true] { background: #ecd3a2; color: #0a0f1a; }
+.straws[aria-pressed=false] { color: var(--muted-foreground); }
+
 /* The slider fills the whole strip, ages and all, which makes it an easy target for a finger. */
-.timeline { --thumb: 1rem; position: relative; flex: 0 0 100%; height: 2.25rem; margin-bottom: -0.2rem; }
+.timeline { --thumb: 1rem; position: relative; flex: 1; }
 .timeline::before { content: ""; position: absolute; inset: calc(0.7rem - 2px) calc(var(--thumb) / 2) auto; height: 4px; border-radius: 2px; background: #5d5340; }
 .timeline svg { position: absolute; top: 0.3rem; left: calc(var(--thumb) / 2); width: calc(100% - var(--thumb)); height: 0.8rem; overflow: visible; }
 .timeline line { stroke: #ff6a4d; stroke-width: 1px; vector-effect: non-scaling-stroke; }
@@ -97,7 +104,7 @@ footer { display: flex; flex-wrap: wrap; justify-content: center; gap: 0.4rem 1r
 
 /* On a phone, the buttons with words lose their icons, so that two groups fit in a row. */
 @media (max-width: 760px), (max-height: 480px) {
-  footer .segmented button { flex: none; min-width: 2.1rem; padding-inline: 0.4rem; font-size: 0.82rem; }
+  footer .segmented button, .straws { flex: none; min-width: 2.1rem; padding-inline: 0.4rem; font-size: 0.82rem; }
   .segmented:not(.playback) svg, .worded svg { display: none; }
 }
 
@@ -105,6 +112,7 @@ footer { display: flex; flex-wrap: wrap; justify-content: center; gap: 0.4rem 1r
 @media (max-width: 420px) {
   header { grid-template-rows: 4rem 2.5rem 2.5rem; padding-inline: 0.75rem; }
   hgroup { align-self: start; }
+  .straws { flex-direction: column; gap: 0; height: 2.25rem; padding: 0 0.4rem; font-size: 0.72rem; line-height: 1.1; }
   .notice span { padding-block: 0; font-size: 0.68rem; }
   hgroup p { line-height: 1.25; white-space: normal; }
 }

@@ -1,3 +1,3 @@
 #!/bin/sh
-# Follows the page through 1:40 and 7:00 of its life, which takes up to twenty minutes.
-cd "$(dirname "$0")/.." && exec stet test site/src/playback.tests --browser --only "at full length"
+# Follows the page through several minutes of its life at a time, which takes up to half an hour.
+cd "$(dirname "$0")/.." && exec stet test site/src/playback.tests site/src/controls.tests --browser --only "at full length"

@@ -149,7 +149,7 @@ pub fn Scene.clearing(self) -> Vec2 {
 fn brightness(color: TestColor) -> Int { max(color.r, max(color.g, color.b)) }
 
 // How near the color is to white. Dyes have little of this, and seams and glints have a lot.
-fn paleness(color: TestColor) -> Int { min(color.r, min(color.g, color.b)) }
+pub fn paleness(color: TestColor) -> Int { min(color.r, min(color.g, color.b)) }
 
 fn is_brass(color: TestColor) -> Bool { color.r > color.g > color.b and color.r > 150 }
 
@@ -474,7 +474,7 @@ test "nothing is cut off or overlaps in a tall, narrow window, and the frame hol
       expect tab.bounding_box(css("canvas")) == canvas
       expect not tab.overflows_horizontally(css("html, hgroup, .figures, .legend, footer"))
       boxes = tab.bounding_boxes(css("h1, hgroup p, .figures div, .legend, canvas, input, button"))
-      expect boxes.size == 21
+      expect boxes.size == 22
       for index, box in boxes {
         expect box.x >= 0.0 and box.x + box.width <= F64(width)
         expect box.y >= 0.0 and box.y + box.height <= 800.0

@@ -11,6 +11,7 @@ type Choice =
   | use_tool(Tool)
   | tint_by(Tint)
   | run_at(Speed)
+  | switch_straws
   | toggle_pause
   | go_back
   | go_on
@@ -32,6 +33,7 @@ live commands: List<Command<Choice>> = [
   Command { id: :run_at(:quarter), label: "Quarter speed", keys: "s" },
   Command { id: :run_at(:normal), label: "Normal speed", keys: "d" },
   Command { id: :run_at(:four_times), label: "Four times speed", keys: "f" },
+  Command { id: :switch_straws, label: "Straws", keys: "r" },
   Command {
     id: :toggle_pause,
     label: if playback.is_paused { "Play" } else { "Pause" },
@@ -59,6 +61,7 @@ fn choose(choice: Choice) {
     :use_tool(chosen) => @tool = chosen
     :tint_by(chosen) => @tint = chosen
     :run_at(speed) => playback.choose_speed(speed)
+    :switch_straws => playback.flip_switch()
     :toggle_pause => playback.toggle_pause()
     :go_back => playback.go_to(playback.timeline.stop_before())
     :go_on => playback.go_to(playback.timeline.stop_after())
@@ -72,7 +75,10 @@ fn choose(choice: Choice) {
 
 pub view Toolbar() {
   <footer>
-    <Scrubber/>
+    <div class="under-frame">
+      <Scrubber/>
+      <StrawsSwitch/>
+    </div>
     <div class="segmented" role="group" aria-label="Tool">
       <Button choice={:use_tool(:blow)} icon={icons.wind} is_on={@tool == :blow}/>
       <Button choice={:use_tool(:pop)} icon={icons.pin} is_on={@tool == :pop}/>
@@ -102,6 +108,19 @@ pub view Toolbar() {
       <Button choice={:start_over} icon={icons.rotate_ccw}/>
     </div>
   </footer>
+}
+
+// A button that's `disabled` would lose the focus when an arrow key goes back.
+view StrawsSwitch() {
+  live is_on = playback.shown_switch.is_on()
+
+  <Button
+    choice={:switch_straws}
+    icon={if @is_on { icons.toggle_right } else { icons.toggle_left }}
+    is_on={@is_on}
+    class="straws"
+    aria-disabled={playback.timeline.is_past()}
+  />
 }
 
 view Button(

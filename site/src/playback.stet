@@ -1,4 +1,5 @@
 // How time passes on the page, and what's waiting for the foam's next steps.
+import ./blower { Switch }
 import ./cues { Cues, Press }
 import ./hand { Tool }
 import ./pace { Speed }
@@ -9,10 +10,14 @@ pub var speed = Speed.normal
 pub var timeline = Timeline {}
 var waiting = Cues()
 
+// The straws' switch as it stands at the newest moment, where the foam's next step will find it.
+pub var switch = Switch {}
+
 // The burst that Last burst is showing.
 pub var showing: Burst? = none
 
 pub live current_speed = if @showing is none { @speed } else { Speed.quarter }
+pub live shown_switch = if @timeline.is_past() { @timeline.switch } else { @switch }
 
 // ## What the viewer does
 
@@ -44,6 +49,11 @@ pub fn start_over() {
 
 pub fn choose_speed(chosen: Speed) { (@speed, @showing) = (chosen, none) }
 
+// Doing this at an earlier moment would change the future, which only a tool may do.
+pub fn flip_switch() {
+  if not @timeline.is_past() { @switch = @switch.flipped() }
+}
+
 pub fn press(at: Press) { @waiting.press(at) }
 
 pub fn drag(to: Press) { @waiting.drag(to) }
@@ -60,6 +70,9 @@ pub fn next_press(tool: Tool) -> Press? { @waiting.next_press(tool) }
 
 // The foam has moved to another moment. `is_felt` is true if a tool was used on the way.
 pub fn follow(latest: Timeline, is_felt: Bool) {
+  // A tool that changes the past discards the later switching too.
+  if is_felt { @switch = latest.switch }
+
   // It's only finishing the taps from before a trip, which the page already shows.
   if @waiting.is_urgent() { return }
 

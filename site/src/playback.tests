@@ -10,7 +10,7 @@ import ./world { Input }
 
 const warning = "This is the past. Using a tool discards all that's later."
 
-fn open_hurried(width: Int = 640, height: Int = 400) -> Scene {
+pub fn open_hurried(width: Int = 640, height: Int = 400) -> Scene {
   scene = open_paused(width: width, height: height)
   scene.tab.set_gpu_drawing(false)
   scene.tab.set_frame_rate(30)
@@ -19,13 +19,13 @@ fn open_hurried(width: Int = 640, height: Int = 400) -> Scene {
 }
 
 // The timeline's start, the age that's shown, and the timeline's end.
-fn ages(scene: Scene) -> List<Text> {
+pub fn ages(scene: Scene) -> List<Text> {
   wait(70ms)
   scene.tab.texts(css(".timeline p span"))
 }
 
 // It pauses within a second after that age.
-fn play_until(scene: Scene, goal: Str) {
+pub fn play_until(scene: Scene, goal: Str) {
   scene.tab.click("Play")
   for _ in 0..2000 {
     if scene.tab.texts(role(:timer)) == ["Age {goal}"] { break }
@@ -36,13 +36,13 @@ fn play_until(scene: Scene, goal: Str) {
   expect ages(scene)[1] == "Age {goal}"
 }
 
-fn stop_at(scene: Scene, second: Int) {
+pub fn stop_at(scene: Scene, second: Int) {
   scene.tab.type("Timeline", "{second}")
   wait(70ms)
 }
 
 // The figures, and the colors at places all over the frame and the trough.
-fn sight(scene: Scene) -> (Totals, List<TestColor>) {
+pub fn sight(scene: Scene) -> (Totals, List<TestColor>) {
   redraw(scene.tab)
   wait(34ms)
   size = scene.first.size() + vec2(0, 11)
@@ -61,17 +61,17 @@ fn marks(scene: Scene) -> List<Int> {
   })
 }
 
-fn shown_moment(scene: Scene) -> Int {
+pub fn shown_moment(scene: Scene) -> Int {
   second = scene.tab.value("Timeline").to_float() else panic("The timeline has no value.")
   (second * 60.0).round().to_int_clamped()
 }
 
-fn tap_quietly(scene: Scene, place: Vec2) {
+pub fn tap_quietly(scene: Scene, place: Vec2) {
   scene.press(place)
   scene.tab.pointer_up()
 }
 
-fn middle(scene: Scene) -> Vec2 { scene.first.size().map(shading.floor) / 2 + 0.25 }
+pub fn middle(scene: Scene) -> Vec2 { scene.first.size().map(shading.floor) / 2 + 0.25 }
 
 // A bubble is popped between 0:30 and 0:31, and the foam is paused after 0:40.
 fn popped_once() -> Scene {

@@ -3,7 +3,6 @@ import browser
 import gpu
 import graphics
 import shading { Vec2, vec2 }
-import ./blower { Switch }
 import ./census { Census }
 import ./controls
 import ./cues { Press }
@@ -87,7 +86,7 @@ type Show {
 }
 
 fn Show.new(aspect: F32) -> Show {
-  started = history.start(controls.seed, aspect, Switch {})
+  started = history.start(controls.seed, aspect, playback.switch)
   Show { sheet_size: history.look_at(started, none).size(), history: started }
 }
 
@@ -101,7 +100,7 @@ fn Show.advance(edit self, elapsed_ms: F64) {
     }
 
     if not @pace.take_step(Clock.monotonic() - began, playback.is_urgent()) { break }
-    input = Input { touch: next_touch(@sheet_size) }
+    input = Input { touch: next_touch(@sheet_size), switch: playback.switch }
     is_felt = history.step(edit @history, input, playback.is_paused)
     if is_felt or not playback.is_paused { @note_move(is_felt) }
   }
