@@ -117,6 +117,11 @@ footer { display: flex; flex-wrap: wrap; justify-content: center; gap: 0.4rem 1r
   hgroup p { line-height: 1.25; white-space: normal; }
 }
 
+/* Beside the legend, the figures have no spare room to keep their first two labels apart. */
+@media (max-width: 760px) and (max-height: 480px) and (orientation: landscape) {
+  .figures div:first-child { margin-right: 1rem; }
+}
+
 /* A phone on its side needs all of its height for the foam. */
 @media (max-height: 480px) {
   header { grid-template: 2.5rem / 1fr auto; padding-block: 0.25rem 0; }

@@ -397,7 +397,7 @@ test "wetting sprays water, and turns the seams nearby blue" with test_tabs {
   blue_before = seam.count(place => scene.color(place).b > 180)
 
   scene.tab.click("Wet")
-  expect scene.tab.is_visible("Hold to soak the walls, so that they won't burst.")
+  expect scene.tab.is_visible("Glowing red walls are thin enough to burst. Hold to soak them.")
   scene.press(bubble.center)
   run_for(scene.tab, 34ms)
   expect middle.sum(place => paleness(scene.color(place))) > pale_before + 100
@@ -481,6 +481,52 @@ test "nothing is cut off or overlaps in a tall, narrow window, and the frame hol
         expect not boxes[..index].any(other => other.overlaps(box))
       }
     }
+  }
+}
+
+// The canvas's height sets the frame's shape, and so the life that the foam lives.
+test "on a phone either way up, every control is in view, and the frame has its room"
+    with test_tabs {
+  set_time_limit(8m)
+  (width, height, canvas_height) = each((320, 640, 339), (750, 340, 202))
+  scene = open_paused(width: width, height: height, has_touch_screen: true)
+  tab = scene.tab
+  tab.set_gpu_drawing(false)
+  tab.tap("Straws")
+  tab.tap("Wet")
+  expect tab.attribute("Straws", "aria-pressed") == "false"
+  expect scene.canvas_size.y == F32(canvas_height)
+  expect not tab.overflows_horizontally(css("html, .figures, footer"))
+  boxes = tab.bounding_boxes(css("dt, canvas, input, button"))
+  expect boxes.size == 19
+  for index, box in boxes {
+    expect box.x >= 0.0 and box.x + box.width <= F64(width)
+    expect box.y >= 0.0 and box.y + box.height <= F64(height)
+    expect not boxes[..index].any(other => other.overlaps(box))
+  }
+}
+
+test "Wet's whole hint can be read, in the narrowest window of each layout" with test_tabs {
+  set_time_limit(8m)
+  tab = open_paused(width: 320, height: 640, has_touch_screen: true).tab
+  tab.set_gpu_drawing(false)
+  tab.click("Wet")
+  for width in [320, 421, 761, 1041] {
+    tab.resize(width, 640)
+    hint = tab.bounding_box(css("hgroup p"))
+    expect not tab.bounding_boxes(css(".figures, .legend, canvas")).any(box => box.overlaps(hint))
+    expect not tab.overflows_horizontally(css("html, header, hgroup, hgroup p"))
+  }
+}
+
+test "on a phone on its side, the first two labels are well apart" with test_tabs {
+  set_time_limit(8m)
+  tab = open_paused(width: 750, height: 340, has_touch_screen: true).tab
+  tab.set_gpu_drawing(false)
+  for width in [750, 568, 844] {
+    tab.resize(width, 340)
+    labels = tab.bounding_boxes(css("dt"))
+    expect labels[1].x - (labels[0].x + labels[0].width) >= 12.0
   }
 }
 

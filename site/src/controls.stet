@@ -48,7 +48,7 @@ live commands: List<Command<Choice>> = [
 pub table hint(chosen: Tool) -> Str {
   :blow => "Hold on a bubble to inflate it, or drag to blow new ones."
   :pop  => "Tap a bubble to pop it, or drag through a row of them."
-  :wet  => "Hold to soak the walls, so that they won't burst."
+  :wet  => "Glowing red walls are thin enough to burst. Hold to soak them."
 }
 
 pub fn press_key(event: KeyEvent) {
