@@ -21,7 +21,11 @@ pub data Switch { flips: Size = 0 }
 
 pub fn Switch.is_on(self) -> Bool { @flips % 2 == 0 }
 
-pub fn Switch.flipped(self) -> Switch { Switch { flips: @flips + 1 } }
+pub fn Switch.flipped(self) -> Switch {
+  claim result.is_on() != @is_on()
+
+  Switch { flips: @flips + 1 }
+}
 
 // A bubble that's still being blown.
 pub data Breath { bubble: Handle, air_left: Int }
@@ -65,6 +69,17 @@ pub fn Blower.hue(self, across: F32, seconds_ago: F32 = 0) -> F32 {
 }
 
 pub fn Blower.step(edit self, switch: Switch, edit foam: Foam, edit rng: Rng) {
+  // Switched off, the straws leave the foam alone, so a half-blown bubble keeps the air that it
+  // has.
+  claim if not switch.is_on() { identical(foam, old foam) and not @is_blowing }
+
+  // Switched on, they don't wait for the foam to sink.
+  claim if switch.is_on() and switch != old @switch {
+    @is_blowing == ((old foam).fullness() < full)
+  }
+
+  claim @switch == switch
+
   was_flipped = replace(edit @switch, switch) != switch
   wanted = if @is_blowing or was_flipped { full } else { sunken }
   @is_blowing = switch.is_on() and foam.fullness() < wanted

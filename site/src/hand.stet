@@ -39,6 +39,8 @@ pub fn Hand.press(edit self, touch: Touch, edit foam: Foam, edit rng: Rng) {
 
   claim touch.tool == :pop or foam.air.escaped == old foam.air.escaped
 
+  claim touch.tool == :blow or foam.air.blown == old foam.air.blown
+
   // No tool thins a wall.
   claim before Films.wet(_, _, change) { change > 0 }
 

@@ -115,6 +115,16 @@ export fn step(edit history: History, input: Input, is_paused: Bool) -> Bool {
   claim history.start == old history.start or history.end() - history.start >= 5 * 60 * 60
   claim if old history.inputs.size < 301 * 60 { history.inputs.size < 301 * 60 }
 
+  // A step from the newest moment goes by the input's switch, and any other by that moment's own.
+  claim if history.shown > old history.shown {
+    history.inputs[history.shown - 1 - history.start].switch
+      == if old history.shown == old history.end() {
+        input.switch
+      } else {
+        old history.inputs[history.shown - history.start].switch
+      }
+  }
+
   felt = history.feel(input.touch)
   if is_paused and felt is none { return false }
   switch = history.past_switch() else input.switch

@@ -4,6 +4,7 @@ import shading { Vec2, sin, sqrt, vec2 }
 import ./blower { Blower, Breath, Switch }
 import ./census { Census }
 import ./drops { Drop }
+import ./foam/air { Air }
 import ./foam/foam { Foam, Rupture }
 import ./framing
 import ./hand { Hand, Tool, Touch }
@@ -47,6 +48,14 @@ pub fn step(edit world: World, input: Input) -> ignorable Rupture? {
   claim Foam.burst called
     or input.touch?.tool == Tool.pop
     or world.foam.air.escaped == old world.foam.air.escaped
+
+  // While the straws are off, only the pointer adds air, and only with Blow.
+  claim input.switch.is_on()
+    or input.touch?.tool == Tool.blow
+    or world.foam.air.blown == old world.foam.air.blown
+  claim never uses Air.blow except [Hand.press, Blower.step]
+  claim before Blower.step(_, given, _, _) { given == input.switch }
+  claim world.switch() == input.switch
 
   Input { touch, switch } = input
   if touch is some(held) { world.hand.press(held, edit world.foam, edit world.rng) }
