@@ -5,9 +5,9 @@ import ./world { Likeness, likeness, small_world }
 const second = steps_per_second
 const off = Switch {}.flipped()
 
-fn small_history() -> History { History(small_world(32, 32)) }
+pub fn small_history() -> History { History(small_world(32, 32)) }
 
-fn play(edit history: History, steps: Int, switch: Switch = Switch {}) {
+pub fn play(edit history: History, steps: Int, switch: Switch = Switch {}) {
   for _ in 0..steps { _ = step(edit history, Input { switch }, false) }
 }
 
@@ -21,9 +21,9 @@ fn tap(
   step(edit history, Input { touch: Touch { tool, place, is_new: true }, switch }, is_paused)
 }
 
-fn seen(history: History) -> Likeness { likeness(history.showing()) }
+pub fn seen(history: History) -> Likeness { likeness(history.showing()) }
 
-fn span(history: History) -> (Int, Int, Int) {
+pub fn span(history: History) -> (Int, Int, Int) {
   Timeline { start, shown, newest, .. } = timeline_of(history)
   (start, shown, newest)
 }

@@ -36,8 +36,8 @@ fn press_of(event: PointerEvent) -> Press {
   }
 }
 
-fn next_touch(sheet_size: Vec2) -> Touch? {
-  Press { tool, place, canvas_size, is_new, .. } = try playback.next_press(controls.tool)
+fn touch_of(press: Press, sheet_size: Vec2) -> Touch {
+  Press { tool, place, canvas_size, is_new, .. } = press
   camera = framing.camera(sheet_size, canvas_size)
   Touch { tool, place: camera.top_left + place / canvas_size * camera.size, is_new }
 }
@@ -100,7 +100,8 @@ fn Show.advance(edit self, elapsed_ms: F64) {
     }
 
     if not @pace.take_step(Clock.monotonic() - began, playback.is_urgent()) { break }
-    input = Input { touch: next_touch(@sheet_size), switch: playback.switch }
+    touch = playback.next_press(controls.tool).map(press => touch_of(press, @sheet_size))
+    input = Input { touch, switch: playback.switch }
     is_felt = history.step(edit @history, input, playback.is_paused)
     if is_felt or not playback.is_paused { @note_move(is_felt) }
   }
