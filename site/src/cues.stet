@@ -6,7 +6,10 @@ import ./hand { Tool }
 // Two fingers that land within this time are one press, and not two taps.
 const together_ms = 16.0
 
-// The place and the size are in the page's pixels.
+// A press is a tap until the pointer has been more than this many pixels from where it landed.
+const tap_reach: F32 = 10
+
+// The place and the size are in the page's pixels. `is_new` and `is_resting` are as in a Touch.
 pub data Press {
   pointer: Int,
   time_ms: F64,
@@ -14,12 +17,13 @@ pub data Press {
   place: Vec2,
   canvas_size: Vec2,
   is_new: Bool = false,
+  is_resting: Bool = false,
 }
 
 type Cue = press(Press) | move(Press) | go_to(moment: Size)
 
-// Of several fingers, only the latest counts as held.
-pub type Cues { waiting: List<Cue> = [], held: Press? = none }
+// Of several fingers, only the latest counts as held. `tap` is where it landed, until it's a drag.
+pub type Cues { waiting: List<Cue> = [], held: Press? = none, tap: Press? = none }
 
 pub fn Cues.new() -> Cues { Cues {} }
 
@@ -28,15 +32,17 @@ pub fn Cues.press(edit self, press: Press) {
     and @waiting.last() is some(:press(first))
     and press.time_ms - first.time_ms < together_ms
   if is_second_finger { _ = @waiting.pop() }
-  @held = press
+  (@held, @tap) = (press, press)
   @waiting.push(:press(press))
 }
 
 // Only the last of several moves is kept, which is enough to finish a flick.
 pub fn Cues.drag(edit self, press: Press) {
   if @held?.pointer != press.pointer { return }
-  if @waiting.last() is some(:move(_)) { _ = @waiting.pop() }
   @held = press
+  if @tap is some(landed) and (press.place - landed.place).length() > tap_reach { @tap = none }
+  if @tap is not none and press.tool == :pop { return }
+  if @waiting.last() is some(:move(_)) { _ = @waiting.pop() }
   @waiting.push(:move(press))
 }
 
@@ -70,9 +76,16 @@ pub fn Cues.next_press(edit self, tool: Tool) -> Press? {
     some(:press(press)) => Press { ..press, is_new: true }
     some(:move(press)) => copy press
     some(:go_to(_)) => return none
-    none => return Press { ..try @held, tool }
+    none => return @holding(tool)
   }
 
   _ = @waiting.remove(0)
   next
+}
+
+// A tap of the pin rests where it landed. The other tools follow every slip.
+fn Cues.holding(self, tool: Tool) -> Press? {
+  latest = try @held
+  if tool == :pop and @tap is some(landed) { return Press { ..landed, tool, is_resting: true } }
+  Press { ..latest, tool }
 }

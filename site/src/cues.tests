@@ -29,8 +29,41 @@ test "several taps between two steps are all seen, in order, each with its own t
 test "a drag is seen at its start and its end, and is then held with the chosen tool" {
   var cues = Cues()
   cues.press(at(1))
-  for x in 2..=4 { cues.drag(at(F32(x))) }
-  expect seen(edit cues, 3) == ["new pop 1", "pop 4", "blow 4"]
+  for x in [20, 30, 40] { cues.drag(at(F32(x))) }
+  expect seen(edit cues, 3) == ["new pop 1", "pop 40", "blow 40"]
+}
+
+test "the pin becomes a drag more than ten pixels from where it landed, and stays one" {
+  (right, down) = (each(-11..=11), each(-11..=11))
+  var cues = Cues()
+  cues.press(at(50))
+  _ = cues.next_press(:pop)
+  away = vec2(F32(50 + right), F32(down))
+  cues.drag(Press { ..at(50), place: away })
+  if each(false, true) { _ = cues.next_press(:pop) }
+  cues.drag(at(51))
+  is_drag = right * right + down * down > 100
+  expect cues.next_press(:pop)
+    == if is_drag { at(51) } else { Press { ..at(50), is_resting: true } }
+}
+
+test "Blow and Wet follow the smallest slip" {
+  tool = each(Tool.blow, Tool.wet)
+  var cues = Cues()
+  cues.press(at(1, tool: tool))
+  cues.drag(at(2, tool: tool))
+  expect seen(edit cues, 3) == ["new {tool.name} 1", "{tool.name} 2", "blow 2"]
+}
+
+test "each finger's tap is measured from where that finger landed" {
+  var cues = Cues()
+  cues.press(at(1))
+  cues.drag(at(30))
+  cues.press(at(60, pointer: 2, time_ms: 40.0))
+  cues.drag(at(90))
+  cues.drag(at(61, pointer: 2))
+  cues.release(2)
+  expect seen(edit cues, 9) == ["new pop 1", "pop 30", "new pop 60"]
 }
 
 test "a second finger takes over from one that has only just landed, but not from a tap" {

@@ -16,8 +16,14 @@ pub type Tool = blow | pop | wet
 
 // A pointer that's held down. Its place is in cells, and may be outside the frame. `is_new` is true
 // for the first step of a press that the foam feels. If it missed the start, `came_from` is where
-// the pointer was just before.
-pub data Touch { tool: Tool, place: Vec2, is_new: Bool = false, came_from: Vec2? = none }
+// the pointer was just before. `is_resting` is true for the later steps of a tap of the pin.
+pub data Touch {
+  tool: Tool,
+  place: Vec2,
+  is_new: Bool = false,
+  is_resting: Bool = false,
+  came_from: Vec2? = none,
+}
 
 // Whether a new press uses its tool inside the frame. The pin may only be passing through.
 pub fn Touch.reaches(self, sheet: Sheet) -> Bool {
@@ -50,7 +56,7 @@ pub fn Hand.press(edit self, touch: Touch, edit foam: Foam, edit rng: Rng) {
 
   match touch.tool {
     :blow => if is_inside { @blow(touch.place, edit foam, edit rng) }
-    :pop => pop_along(@last_place, touch.place, edit foam)
+    :pop => if not touch.is_resting { pop_along(@last_place, touch.place, edit foam) }
     :wet => if is_inside { wet(touch.place, edit foam) }
   }
 

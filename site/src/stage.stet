@@ -37,9 +37,9 @@ fn press_of(event: PointerEvent) -> Press {
 }
 
 fn touch_of(press: Press, sheet_size: Vec2) -> Touch {
-  Press { tool, place, canvas_size, is_new, .. } = press
+  Press { tool, place, canvas_size, is_new, is_resting, .. } = press
   camera = framing.camera(sheet_size, canvas_size)
-  Touch { tool, place: camera.top_left + place / canvas_size * camera.size, is_new }
+  Touch { tool, place: camera.top_left + place / canvas_size * camera.size, is_new, is_resting }
 }
 
 // A browser may take its GPU away, as after a long sleep, and then have none for a while.

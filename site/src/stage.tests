@@ -67,6 +67,10 @@ test "a tap of the pin that slips pops one bubble, and a drag pops a row" with t
   go_back_to_full_frame(scene)
   stroke(tab, :mouse, [530, 730], pause: 0ms)
   expect bubbles_and_escaped(scene) == (242, 561_499)
+
+  go_back_to_full_frame(scene)
+  stroke(tab, :mouse, [530, 535, 730, 530], pause: 100ms)
+  expect scene.figures().bubbles <= 242
 }
 
 // The small frame has a pixel for each cell, so that ten pixels cross several bubbles. Its pixels
