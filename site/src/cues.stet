@@ -28,6 +28,8 @@ pub type Cues { waiting: List<Cue> = [], held: Press? = none, tap: Press? = none
 pub fn Cues.new() -> Cues { Cues {} }
 
 pub fn Cues.press(edit self, press: Press) {
+  claim identical(@tap, some(press))
+
   is_second_finger = @held is not none
     and @waiting.last() is some(:press(first))
     and press.time_ms - first.time_ms < together_ms
@@ -38,6 +40,15 @@ pub fn Cues.press(edit self, press: Press) {
 
 // Only the last of several moves is kept, which is enough to finish a flick.
 pub fn Cues.drag(edit self, press: Press) {
+  // A tap ends for good when its own pointer is more than ten pixels away, and not before. Until
+  // then, a move gives the pin nothing to do.
+  spec is_far = old @tap is some(landed) and (press.place - landed.place).length() > 10
+  claim identical(
+    @tap,
+    if is_far and old @held?.pointer == press.pointer { none } else { old @tap },
+  )
+  claim if @tap is not none and press.tool == :pop { identical(@waiting, old @waiting) }
+
   if @held?.pointer != press.pointer { return }
   @held = press
   if @tap is some(landed) and (press.place - landed.place).length() > tap_reach { @tap = none }
@@ -72,6 +83,12 @@ pub fn Cues.is_urgent(self) -> Bool { @waiting.any(cue => cue is :go_to(_)) }
 
 // What the pointer does in the next step. A press that's held follows the choice of tool.
 pub fn Cues.next_press(edit self, tool: Tool) -> Press? {
+  // Once its landing has been seen, a tap of the pin only rests.
+  claim identical(@tap, old @tap)
+  claim if old @waiting.is_empty() and @tap is not none and tool == :pop {
+    result is none or result?.is_resting == true
+  }
+
   next = match @waiting.first() {
     some(:press(press)) => Press { ..press, is_new: true }
     some(:move(press)) => copy press

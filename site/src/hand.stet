@@ -43,6 +43,15 @@ pub fn Hand.press(edit self, touch: Touch, edit foam: Foam, edit rng: Rng) {
     touch.tool == :pop and last Sheet.owner_near returned found and found == bubble
   }
 
+  // A tap pops one bubble at most, the one where it lands, and none while it rests there.
+  spec is_landing = touch.is_new and touch.came_from is none
+  claim if is_landing { Foam.pop.calls.size <= 1 }
+  claim before Sheet.owner_near(_, place) {
+    if is_landing and touch.tool == :pop { identical(place, touch.place) }
+  }
+
+  claim if touch.is_resting { Foam.pop never called }
+
   claim touch.tool == :pop or foam.air.escaped == old foam.air.escaped
 
   claim touch.tool == :blow or foam.air.blown == old foam.air.blown
@@ -99,8 +108,9 @@ fn pop_along(from: Vec2?, to: Vec2, edit foam: Foam) {
 
 // Places that are a cell apart at most, from the end of a stroke back toward its start.
 fn path(from: Vec2?, to: Vec2) -> List<Vec2> {
-  count = if from is some(start) { (to - start).length().ceil().to_int_clamped() } else { 1 }
-  List.filled_by(count, index => to.mix(from else to, F32(index) / F32(count)))
+  start = from else return [to]
+  count = (to - start).length().ceil().to_int_clamped()
+  List.filled_by(count, index => to.mix(start, F32(index) / F32(count)))
 }
 
 fn wet(place: Vec2, edit foam: Foam) {
