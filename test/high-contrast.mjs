@@ -1,0 +1,69 @@
+#!/usr/bin/env node
+// Looks at pictures of the page with forced colors on, which a test's own tab can't turn on.
+import assert from "node:assert/strict";
+import { withPage } from "./chromium.mjs";
+
+// This is WCAG's ratio, by which a part of a control needs 3 to stand out.
+function contrast(...colors) {
+  const linear = value => (value <= 10 ? value / 3294.6 : ((value / 255 + 0.055) / 1.055) ** 2.4);
+  const lights = colors.map(([r, g, b]) => 0.2126 * linear(r) + 0.7152 * linear(g) + 0.0722 * linear(b) + 0.05);
+  return Math.max(...lights) / Math.min(...lights);
+}
+
+const isVivid = color => Math.max(...color) - Math.min(...color) > 60;
+
+// The first real burst is over a minute away, so this puts a mark in the middle as `Marks` would.
+function addMark() {
+  const marks = document.querySelector(".timeline svg");
+  const mark = marks.appendChild(document.createElementNS(marks.namespaceURI, "line"));
+  for (const [name, value] of Object.entries({ x1: 0.5, x2: 0.5, y1: 0, y2: 1 })) mark.setAttribute(name, value);
+}
+
+async function checkTimeline(page, theme) {
+  await page.forceColors(theme);
+  const [marks] = await page.boxes(".timeline svg");
+  const color = await page.picture();
+  const middle = marks.y + marks.height / 2;
+  const parts = {
+    track: color(marks.x + marks.width / 4, middle),
+    thumb: color(marks.x, middle - 5),
+    mark: color(marks.x + marks.width / 2, middle - 5),
+  };
+
+  for (const [name, seen] of Object.entries(parts)) {
+    assert(contrast(seen, color(0, 0)) >= 3, `The ${name} doesn't stand out in ${theme}: it's ${seen}.`);
+  }
+}
+
+// Each key has the colors that it has when they aren't forced.
+async function checkKeys(page, theme) {
+  const keys = {
+    Sides: async () => (await page.boxes(".legend li div")).map(bar => [bar.x + bar.width / 2, bar.y + bar.height / 2]),
+    Pressure: async () => {
+      const [scale] = await page.boxes(".scale");
+      return [0, 1, 2, 3, 4, 5, 6].map(k => [scale.x + (scale.width * (k + 0.5)) / 7, scale.y + 4]);
+    },
+  };
+
+  for (const [tint, findPlaces] of Object.entries(keys)) {
+    const colorsIn = async shown => {
+      await page.forceColors(shown);
+      const color = await page.picture();
+      return (await findPlaces()).map(([x, y]) => color(x, y));
+    };
+
+    await page.choose(tint);
+    const own = await colorsIn(null);
+    assert(own.length === 7 && own.every(isVivid) && new Set(own.map(String)).size === 7);
+    assert.deepEqual(await colorsIn(theme), own, `The key to ${tint} loses its colors in ${theme}.`);
+  }
+}
+
+await withPage({}, async page => {
+  await page.resize(1060, 600);
+  await page.run(addMark);
+  for (const theme of ["light", "dark"]) {
+    await checkTimeline(page, theme);
+    await checkKeys(page, theme);
+  }
+});
