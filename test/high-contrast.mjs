@@ -59,10 +59,42 @@ async function checkKeys(page, theme) {
   }
 }
 
+// Wherever the page draws something plainly in its own colors, forced colors have to show something
+// within two pixels. The buttons are left out, since they're given borders and so move.
+async function checkNothingVanishes(page, theme, width, height) {
+  await page.forceColors(null);
+  const own = await page.picture();
+  const skipped = await page.boxes("canvas, .segmented, .straws");
+  await page.forceColors(theme);
+  const forced = await page.picture();
+
+  const isSkipped = (x, y) => skipped.some(box => box.left - 2 < x && x < box.right + 2 && box.top - 2 < y && y < box.bottom + 2);
+  const shows = color => isVivid(color) || contrast(color, forced(0, 0)) >= 3;
+  const near = [-2, -1, 0, 1, 2];
+  let drawn = 0;
+  for (let y = 2; y < height - 2; y++) {
+    for (let x = 2; x < width - 2; x++) {
+      if (isSkipped(x, y) || contrast(own(x, y), own(0, 0)) < 2) continue;
+      drawn++;
+      const isShown = near.some(down => near.some(right => shows(forced(x + right, y + down))));
+      assert(isShown, `In ${theme}, nothing is drawn at ${x}, ${y} of ${width} by ${height}.`);
+    }
+  }
+
+  assert(drawn > 1000);
+}
+
 await withPage({}, async page => {
-  await page.resize(1060, 600);
   await page.run(addMark);
   for (const theme of ["light", "dark"]) {
+    for (const [width, height] of [[360, 640], [1060, 600]]) {
+      await page.resize(width, height);
+      for (const tint of ["Dye", "Sides", "Pressure"]) {
+        await page.choose(tint);
+        await checkNothingVanishes(page, theme, width, height);
+      }
+    }
+
     await checkTimeline(page, theme);
     await checkKeys(page, theme);
   }
