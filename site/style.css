@@ -89,6 +89,18 @@ footer { display: flex; flex-wrap: wrap; justify-content: center; gap: 0.4rem 1r
 }
 .timeline [role=timer] { font-size: 0.85rem; color: #ecd3a2; }
 
+/* Forced colors would wipe out whatever is drawn as a background. The timeline takes the viewer's
+   colors, and the keys keep the bubbles', with an edge so that a pale bar shows on white. */
+@media (forced-colors: active) {
+  .timeline::before { background: CanvasText; }
+  .timeline line { stroke: LinkText; stroke-width: 2px; }
+  .timeline input::-webkit-slider-thumb { background: Highlight; }
+  .timeline input::-moz-range-thumb { background: Highlight; }
+  .legend li div, .legend .scale { forced-color-adjust: none; }
+  .legend li div { outline: 1px solid CanvasText; }
+  .legend .scale span { forced-color-adjust: auto; color: CanvasText; }
+}
+
 @media (max-width: 1040px) {
   header { grid-template: 3rem 2.5rem / 1fr auto; }
   .legend { grid-area: 2 / 1 / 3 / -1; }
