@@ -9,7 +9,7 @@ main { display: grid; grid-template: auto minmax(0, 1fr) auto / minmax(0, 1fr); 
 /* The header's height is fixed, so that the frame doesn't move when its words change. */
 header {
   display: grid;
-  grid-template: 3rem / 1fr 15rem auto;
+  grid-template: 3rem / 1fr minmax(0, 15rem) auto;
   align-items: center;
   gap: 0 1.5rem;
   padding: 0.6rem 1.25rem 0.15rem;
@@ -17,11 +17,13 @@ header {
 h1 { font: italic 400 1.45rem/1.2 Georgia, "Times New Roman", serif; color: #ecd3a2; }
 hgroup p { margin: 0; font-size: 0.8rem; white-space: nowrap; }
 
-.figures { display: flex; justify-content: space-between; gap: 1rem; margin: 0; white-space: nowrap; }
-.figures div { display: block; text-align: right; }
-.figures div + div { min-width: 4.8rem; }
-.figures dd { margin: 0; font-size: 0.9rem; font-variant-numeric: tabular-nums; }
+/* Escaped and blown always have room for ten digits. On a narrow phone, the type shrinks to fit. */
+.figures { display: flex; justify-content: space-between; gap: 0.8rem; margin: 0; white-space: nowrap; }
+.figures div { display: block; flex: none; text-align: right; }
+.figures dd { margin: 0; font-size: min(0.9rem, 3.6vw); font-variant-numeric: tabular-nums; }
+.figures div:nth-child(n + 3) dd { min-width: 11.6ch; }
 .figures dt, .legend { font-size: 0.72rem; line-height: 1.3; color: var(--muted-foreground); }
+.figures dt { font-size: min(0.72rem, 3.3vw); }
 
 .legend ol { display: flex; align-items: end; gap: 3px; height: 2.4rem; margin: 0; padding: 0; list-style: none; }
 .legend li { flex: 1; margin: 0; text-align: center; }
@@ -111,7 +113,6 @@ footer { display: flex; flex-wrap: wrap; justify-content: center; gap: 0.4rem 1r
 @media (max-width: 760px) {
   header { grid-template: 3rem 2.5rem 2.5rem / minmax(0, 1fr); }
   .legend { grid-row: 3; }
-  .figures { gap: 0; }
 }
 
 /* On a phone, the buttons with words lose their icons, so that two groups fit in a row. */
@@ -124,19 +125,15 @@ footer { display: flex; flex-wrap: wrap; justify-content: center; gap: 0.4rem 1r
 @media (max-width: 420px) {
   header { grid-template-rows: 4rem 2.5rem 2.5rem; padding-inline: 0.75rem; }
   hgroup { align-self: start; }
+  .figures { gap: 0.55rem; }
   .straws { flex-direction: column; gap: 0; height: 2.25rem; padding: 0 0.4rem; font-size: 0.72rem; line-height: 1.1; }
   .notice span { padding-block: 0; font-size: 0.68rem; }
   hgroup p { line-height: 1.25; white-space: normal; }
-}
-
-/* Beside the legend, the figures have no spare room to keep their first two labels apart. */
-@media (max-width: 760px) and (max-height: 480px) and (orientation: landscape) {
-  .figures div:first-child { margin-right: 1rem; }
 }
 
 /* A phone on its side needs all of its height for the foam. */
 @media (max-height: 480px) {
   header { grid-template: 2.5rem / 1fr auto; padding-block: 0.25rem 0; }
   header hgroup { display: none; }
-  .legend { grid-area: 1 / 1; }
+  .legend { grid-area: 1 / 1; line-height: 1.15; }
 }
