@@ -506,6 +506,34 @@ test "on a phone either way up, every control is in view, and the frame has its 
   }
 }
 
+// All of the page that has to be in view.
+const parts = ".figures div, .legend > *, canvas, input, button"
+
+fn expect_in_view(tab: BrowserTab, selector: Str, width: Int, height: Int) {
+  expect not tab.overflows_horizontally(css("html, .figures, .legend, footer"))
+  boxes = tab.bounding_boxes(css(selector))
+  for index, box in boxes {
+    expect box.x >= 0.0 and box.x + box.width <= F64(width)
+    expect box.y >= 0.0 and box.y + box.height <= F64(height)
+    expect not boxes[..index].any(other => other.overlaps(box))
+  }
+}
+
+test "on a short upright phone, the figures and the whole legend are in view in each tint"
+    with test_tabs {
+  set_time_limit(8m)
+  tab = open_paused(width: 320, height: 480, has_touch_screen: true).tab
+  tab.set_gpu_drawing(false)
+  for tint in ["Dye", "Sides", "Pressure"] {
+    tab.tap(tint)
+    expect tab.bounding_boxes(css(parts)).size == 20
+    expect_in_view(tab, parts, 320, 480)
+    labels = tab.bounding_boxes(css("dt"))
+    expect labels[1].x - (labels[0].x + labels[0].width) >= 8.0
+    expect tab.bounding_box(css("canvas")).height > 240.0
+  }
+}
+
 test "Wet's whole hint can be read, in the narrowest window of each layout" with test_tabs {
   set_time_limit(8m)
   tab = open_paused(width: 320, height: 640, has_touch_screen: true).tab
