@@ -11,34 +11,57 @@ const tenDigits = ["1,023", "11,394,543", "1,001,320,657", "1,012,715,200"];
 // This runs in the page. Words are measured by their letters, which can spill out of their box.
 function measure(figures) {
   const all = selector => [...document.querySelectorAll(selector)].filter(found => found.checkVisibility());
-  const boxOf = found => found.getBoundingClientRect().toJSON();
+  const boxOf = found => ({ ...found.getBoundingClientRect().toJSON(), name: found.ariaLabel ?? found.className });
   const lettersOf = found => {
     const range = document.createRange();
     range.selectNodeContents(found);
-    return { ...boxOf(range), name: found.textContent };
+    return { ...range.getBoundingClientRect().toJSON(), name: found.textContent };
   };
 
   all("dd").forEach((figure, index) => (figure.textContent = figures[index]));
-  return { canvas: boxOf(all("canvas")[0]), labels: all("dt").map(lettersOf), figures: all("dd").map(lettersOf) };
+  const { clientWidth, clientHeight, scrollWidth, scrollHeight } = document.documentElement;
+  return {
+    room: { clientWidth, clientHeight, scrollWidth, scrollHeight },
+    canvas: { ...boxOf(all("canvas")[0]), name: "the canvas" },
+    controls: all("button, input").map(boxOf),
+    legend: all(".legend p, .legend ol").map(lettersOf),
+    labels: all("dt").map(lettersOf),
+    figures: all("dd").map(lettersOf),
+    heading: all("h1, hgroup p").map(lettersOf),
+  };
 }
 
-// Each check gives a list of what's wrong.
-function crowding(seen) {
-  return [seen.labels, seen.figures].flatMap(row => {
-    assert.equal(row.length, 4);
-    return row.slice(1).filter((box, before) => box.left - row[before].right < 8).map(box => `${box.name} is crowded`);
-  });
+const mustFit = (width, height) => (width >= 320 && height >= 480) || (width >= 568 && height >= 320);
+const overlap = (a, b) => a.left < b.right && b.left < a.right && a.top < b.bottom && b.top < a.bottom;
+
+// Gives all that's wrong with what was measured, by the README's limits.
+function* faultsIn(seen, width, height) {
+  const { room, canvas, controls, legend, labels, figures, heading } = seen;
+  if ([controls, legend, labels, figures].map(boxes => boxes.length).join() !== "14,1,4,4") yield "a part is missing";
+  for (const row of [labels, figures]) {
+    for (const [before, box] of row.slice(1).entries()) if (box.left - row[before].right < 8) yield `${box.name} is crowded`;
+  }
+
+  if (room.scrollWidth > room.clientWidth) yield "it scrolls sideways";
+  if (mustFit(width, height) && room.scrollHeight > room.clientHeight) yield "it scrolls";
+  const parts = [canvas, ...controls, ...legend, ...labels, ...figures, ...heading];
+  for (const [index, box] of parts.entries()) {
+    if (box.left < 0 || box.top < 0 || box.right > room.clientWidth || box.bottom > room.scrollHeight) yield `${box.name} is cut off`;
+    for (const other of parts.slice(0, index)) if (overlap(box, other)) yield `${box.name} overlaps ${other.name}`;
+  }
 }
 
-function cuts(seen, width) {
-  return [...seen.labels, ...seen.figures].filter(box => box.left < 0 || box.right > width).map(box => `${box.name} is cut off`);
-}
-
-async function faultsAt(page, width, height, checks) {
+// Tries each hint and each legend, while the figures grow.
+async function faultsAt(page, width, height) {
   await page.resize(width, height);
   const views = [];
-  for (const figures of [young, nineDigits, tenDigits]) views.push(await page.run(measure, figures));
-  const faults = views.flatMap(seen => checks.flatMap(check => check(seen, width, height)));
+  for (const [tool, tint, figures] of [["Blow", "Sides", young], ["Pop", "Pressure", nineDigits], ["Wet", "Dye", tenDigits]]) {
+    await page.choose(tool);
+    await page.choose(tint);
+    views.push(await page.run(measure, figures));
+  }
+
+  const faults = views.flatMap(seen => [...faultsIn(seen, width, height)]);
   if (new Set(views.map(seen => JSON.stringify(seen.canvas))).size > 1) faults.push("the frame moves");
   return [...new Set(faults)].map(fault => `${width} by ${height}: ${fault}`);
 }
@@ -65,11 +88,7 @@ async function windows(page) {
 for (const hasTouchScreen of [true, false]) {
   await withPage({ hasTouchScreen }, async page => {
     const faults = [];
-    for (const [width, height] of [[750, 340], [667, 375], [568, 320], [320, 640]]) {
-      faults.push(...(await faultsAt(page, width, height, [cuts])));
-    }
-
-    for (const [width, height] of await windows(page)) faults.push(...(await faultsAt(page, width, height, [crowding])));
+    for (const [width, height] of await windows(page)) faults.push(...(await faultsAt(page, width, height)));
     assert(faults.length === 0, `${faults.length} faults with a ${hasTouchScreen ? "finger" : "mouse"}:\n${faults.slice(0, 20).join("\n")}`);
   });
 }
