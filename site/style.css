@@ -131,8 +131,15 @@ footer { display: flex; flex-wrap: wrap; justify-content: center; gap: 0.4rem 1r
   hgroup p { line-height: 1.25; white-space: normal; }
 }
 
+/* A short, narrow window has no room for the legend beside the figures. */
+@media (max-width: 567px) and (max-height: 480px) {
+  header { grid-template-rows: 2.5rem 2.5rem; padding-block: 0.25rem 0; }
+  header hgroup { display: none; }
+  .legend { grid-row: 2; }
+}
+
 /* A phone on its side needs all of its height for the foam. */
-@media (max-height: 480px) {
+@media (min-width: 568px) and (max-height: 480px) {
   header { grid-template: 2.5rem / 1fr auto; padding-block: 0.25rem 0; }
   header hgroup { display: none; }
   .legend { grid-area: 1 / 1; line-height: 1.15; }
