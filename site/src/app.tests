@@ -534,6 +534,40 @@ test "on a short upright phone, the figures and the whole legend are in view in 
   }
 }
 
+test "on a small phone, the canvas is over half as tall as the window, and Wet's hint shows"
+    with test_tabs {
+  set_time_limit(8m)
+  (width, height, least) = each((375, 553, 277.0), (320, 568, 285.0))
+  tab = open_paused(width: width, height: height, has_touch_screen: true).tab
+  tab.set_gpu_drawing(false)
+  tab.tap("Wet")
+  expect tab.bounding_box(css("canvas")).height >= least
+  expect tab.is_visible("Glowing red walls are thin enough to burst. Hold to soak them.")
+  expect_in_view(tab, "{parts}, hgroup p", width, height)
+}
+
+test "in a very short window, the foam still shows, and the rest can be scrolled to"
+    with test_tabs {
+  set_time_limit(8m)
+  (width, height, has_touch_screen) = each((341, 162, false), (320, 454, true))
+  scene = open_paused(width: width, height: height, has_touch_screen: has_touch_screen)
+  tab = scene.tab
+  expect scene.canvas_size.y >= 150
+  expect scene.hues([red, blue].map(dye => scene.bubble_dyed(dye))) == ["red", "blue"]
+  tab.set_gpu_drawing(false)
+  expect_in_view(tab, ".figures div, .legend > *", width, height)
+  tab.scroll_by(css("dl"), 500.0, 500.0)
+  wait(500ms)
+  expect_in_view(tab, "input, button", width, height)
+}
+
+test "in a large window, the canvas has the size that gives the foam its life" with test_tabs {
+  set_time_limit(8m)
+  (has_touch_screen, height) = each((false, 458), (true, 395))
+  scene = open_paused(width: 1060, height: 600, has_touch_screen: has_touch_screen)
+  expect scene.canvas_size == vec2(1044, F32(height))
+}
+
 test "Wet's whole hint can be read, in the narrowest window of each layout" with test_tabs {
   set_time_limit(8m)
   tab = open_paused(width: 320, height: 640, has_touch_screen: true).tab
