@@ -27,7 +27,8 @@ function measure(figures) {
     legend: all(".legend p, .legend ol").map(lettersOf),
     labels: all("dt").map(lettersOf),
     figures: all("dd").map(lettersOf),
-    heading: all("h1, hgroup p").map(lettersOf),
+    title: all("h1").map(lettersOf),
+    hint: all("hgroup p").map(lettersOf),
   };
 }
 
@@ -36,7 +37,7 @@ const overlap = (a, b) => a.left < b.right && b.left < a.right && a.top < b.bott
 
 // Gives all that's wrong with what was measured, by the README's limits.
 function* faultsIn(seen, width, height) {
-  const { room, canvas, controls, legend, labels, figures, heading } = seen;
+  const { room, canvas, controls, legend, labels, figures, title, hint } = seen;
   if ([controls, legend, labels, figures].map(boxes => boxes.length).join() !== "14,1,4,4") yield "a part is missing";
   for (const row of [labels, figures]) {
     for (const [before, box] of row.slice(1).entries()) if (box.left - row[before].right < 8) yield `${box.name} is crowded`;
@@ -44,7 +45,9 @@ function* faultsIn(seen, width, height) {
 
   if (room.scrollWidth > room.clientWidth) yield "it scrolls sideways";
   if (mustFit(width, height) && room.scrollHeight > room.clientHeight) yield "it scrolls";
-  const parts = [canvas, ...controls, ...legend, ...labels, ...figures, ...heading];
+  if (mustFit(width, height) ? canvas.height <= height / 2 : canvas.height < 150) yield `the canvas is ${canvas.height} tall`;
+  if (height >= 550 && hint.length === 0) yield "there's no hint";
+  const parts = [canvas, ...controls, ...legend, ...labels, ...figures, ...title, ...hint];
   for (const [index, box] of parts.entries()) {
     if (box.left < 0 || box.top < 0 || box.right > room.clientWidth || box.bottom > room.scrollHeight) yield `${box.name} is cut off`;
     for (const other of parts.slice(0, index)) if (overlap(box, other)) yield `${box.name} overlaps ${other.name}`;
@@ -85,10 +88,13 @@ async function windows(page) {
   return widths.flatMap(width => heights.map(height => [width, height]));
 }
 
-for (const hasTouchScreen of [true, false]) {
+// Forced colors give the buttons borders, which makes their rows longer.
+for (const [hasTouchScreen, theme] of [[true, null], [false, null], [true, "dark"]]) {
   await withPage({ hasTouchScreen }, async page => {
+    await page.forceColors(theme);
     const faults = [];
     for (const [width, height] of await windows(page)) faults.push(...(await faultsAt(page, width, height)));
-    assert(faults.length === 0, `${faults.length} faults with a ${hasTouchScreen ? "finger" : "mouse"}:\n${faults.slice(0, 20).join("\n")}`);
+    const device = `a ${hasTouchScreen ? "finger" : "mouse"}${theme ? " and forced colors" : ""}`;
+    assert(faults.length === 0, `${faults.length} faults with ${device}:\n${faults.slice(0, 20).join("\n")}`);
   });
 }
