@@ -4,7 +4,8 @@
 /* This is the same color as `night` in src/draw/scenery.stet, so the canvas has no visible edge. */
 html, body, main, .stage p { margin: 0; background: #0a0f1a; }
 
-main { display: grid; grid-template: auto minmax(0, 1fr) auto / minmax(0, 1fr); height: 100dvh; }
+/* README.md says which windows this has to fit. In a shorter one, the page scrolls. */
+main { display: grid; grid-template: auto minmax(150px, 1fr) auto / minmax(0, 1fr); height: 100dvh; }
 
 /* The header's height is fixed, so that the frame doesn't move when its words change. */
 header {
@@ -116,9 +117,14 @@ footer { display: flex; flex-wrap: wrap; justify-content: center; gap: 0.4rem 1r
 }
 
 /* On a phone, the buttons with words lose their icons, so that two groups fit in a row. */
-@media (max-width: 760px), (max-height: 480px) {
+@media (max-width: 760px), (max-height: 500px) {
   footer .segmented button, .straws { flex: none; min-width: 2.1rem; padding-inline: 0.4rem; font-size: 0.82rem; }
   .segmented:not(.playback) svg, .worded svg { display: none; }
+}
+
+/* From this width the buttons have to fit in one row, even with the borders of forced colors. */
+@media (min-width: 568px) and (max-width: 620px) {
+  footer .segmented button { padding-inline: 0.25rem; }
 }
 
 /* The hint needs two lines on a narrow phone. */
@@ -131,15 +137,21 @@ footer { display: flex; flex-wrap: wrap; justify-content: center; gap: 0.4rem 1r
   hgroup p { line-height: 1.25; white-space: normal; }
 }
 
-/* A short, narrow window has no room for the legend beside the figures. */
-@media (max-width: 567px) and (max-height: 480px) {
+/* A narrow window has two rows of buttons, and no room for the legend beside the figures. So to keep
+   the canvas over half of its height, it gives up the title, and then the hint. */
+@media (max-width: 567px) and (max-height: 610px) {
+  header { grid-template-rows: 2.2rem 2.5rem 2.5rem; }
+  h1 { display: none; }
+}
+
+@media (max-width: 567px) and (max-height: 549px) {
   header { grid-template-rows: 2.5rem 2.5rem; padding-block: 0.25rem 0; }
   header hgroup { display: none; }
   .legend { grid-row: 2; }
 }
 
 /* A phone on its side needs all of its height for the foam. */
-@media (min-width: 568px) and (max-height: 480px) {
+@media (min-width: 568px) and (max-height: 500px) {
   header { grid-template: 2.5rem / 1fr auto; padding-block: 0.25rem 0; }
   header hgroup { display: none; }
   .legend { grid-area: 1 / 1; line-height: 1.15; }
