@@ -16,7 +16,6 @@ pub data Totals { bubbles: Int, held: Int, escaped: Int, blown: Int }
 const three_steps = 50ms
 
 const red = direction(0.4)
-const green = direction(2.6)
 const blue = direction(4.4)
 
 // With reduced motion, the page starts paused.
@@ -122,20 +121,10 @@ fn Scene.hues(self, bubbles: [Look]) -> List<Str> {
 
 fn Scene.is_dark(self, place: Vec2) -> Bool { brightness(@color(place)) < 55 }
 
-// A wall runs along the top or the left of the cell whose corner is nearest to this place.
-fn Scene.is_on_seam(self, place: Vec2) -> Bool {
-  (x, y) = (place.x.round().to_int_clamped(), place.y.round().to_int_clamped())
-  @first.wetness[y * @first.width + x] > 0
-}
-
 fn Scene.large_bubbles(self) -> List<Look> { @first.bubbles.filter(bubble => bubble.radius > 6) }
 
 fn Scene.bubble_dyed(self, dye: Vec2) -> Look {
   @large_bubbles().max_by(bubble => bubble.dye.dot(dye)) else panic("There's no foam.")
-}
-
-fn Scene.highest_bubble(self) -> Look {
-  @large_bubbles().min_by(bubble => bubble.center.y) else panic("There's no foam.")
 }
 
 // A place in the open air, well clear of every bubble.
@@ -151,97 +140,9 @@ fn brightness(color: TestColor) -> Int { max(color.r, max(color.g, color.b)) }
 // How near the color is to white. Dyes have little of this, and seams and glints have a lot.
 pub fn paleness(color: TestColor) -> Int { min(color.r, min(color.g, color.b)) }
 
-fn is_brass(color: TestColor) -> Bool { color.r > color.g > color.b and color.r > 150 }
-
 fn hue_name(color: TestColor) -> Str {
   if brightness(color) - paleness(color) < 25 { return "gray" }
   if color.r == brightness(color) { "red" } else if color.g > color.b { "green" } else { "blue" }
-}
-
-test "bubbles are drawn where they are, in their dyes, with a glint" with test_tabs {
-  set_time_limit(8m)
-  scene = open_paused()
-  expect scene.hues([red, green, blue].map(dye => scene.bubble_dyed(dye)))
-    == ["red", "green", "blue"]
-  expect scene.is_dark(scene.clearing())
-  bubble = scene.highest_bubble()
-  toward_window =
-    List.filled_by(8, k => vec2(-0.55, -0.835) * bubble.radius * (0.4 + F32(k) * 0.04))
-  expect toward_window.any(offset => paleness(scene.color(bubble.center + offset)) > 170)
-}
-
-test "bubbles can be tinted by their sides or their pressure" with test_tabs {
-  set_time_limit(8m)
-  scene = open_paused()
-  by_sides = scene.large_bubbles().sorted_by(bubble => bubble.sides)
-  hexagon = by_sides.first_where(bubble => bubble.sides > 5.9) else panic("There's no hexagon.")
-  scene.tab.click("Sides")
-  redraw(scene.tab)
-  expect scene.hues([by_sides[0], hexagon, by_sides[by_sides.size - 1]]) == ["red", "green", "blue"]
-
-  by_pressure = scene.large_bubbles().sorted_by(bubble => bubble.tightness)
-  scene.tab.click("Pressure")
-  redraw(scene.tab)
-  expect scene.hues([by_pressure[0], by_pressure[by_pressure.size - 1]]) == ["blue", "red"]
-}
-
-test "the page shows the world's figures, and a key to each tint" with test_tabs {
-  set_time_limit(8m)
-  scene = open_paused()
-  place = scene.highest_bubble().center
-  scene.tab.click("Pop")
-  scene.tap(place)
-  run_for(scene.tab, 250ms)
-
-  counted = world.take_census(scene.twin_after(:pop, [place]))
-  figures = [counted.bubbles(), counted.held, counted.escaped, counted.blown]
-  expect counted.escaped > 0
-  expect scene.tab.texts(css("dt")) == ["Bubbles", "Air in the foam", "+ escaped", "= blown"]
-  expect scene.tab.texts(css("dd")) == figures.map(figure => figure.with_commas())
-
-  scene.tab.press("2")
-  expect scene.tab.texts(css("li")) == ["≤3", "4", "5", "6", "7", "8", "9+"]
-  hexagons = scene.tab.attribute(css("li", text: "6"), "aria-label")
-  expect hexagons == "{counted.classes[3].bubbles} with 6 sides"
-  scene.tab.press("3")
-  expect scene.tab.texts(css(".legend span")) == ["Roomy", "Tight"]
-}
-
-test "a pale seam runs round a bubble, and drops shine on the seams" with test_tabs {
-  set_time_limit(8m)
-  scene = open_paused()
-  bubble = scene.highest_bubble()
-  heights = List.filled_by(14, k => bubble.radius - 1 + F32(k) * 0.25)
-  expect heights.any(height => paleness(scene.color(bubble.center - vec2(0, height))) > 130)
-
-  // A seam can move out from under a drop, which isn't drawn until it has caught up.
-  beads = scene.first.beads.filter(bead => bead.size == 1 and scene.is_on_seam(bead.place))
-  expect not beads.is_empty() and beads.all(bead => paleness(scene.color(bead.place)) > 215)
-}
-
-test "the frame, the trough and the straws are drawn" with test_tabs {
-  set_time_limit(8m)
-  scene = open_paused()
-  size = scene.first.size()
-  for place in [vec2(100, -0.7), vec2(-0.7, 30), vec2(size.x + 0.7, 30), vec2(100, size.y + 11.7)] {
-    expect is_brass(scene.color(place))
-  }
-
-  // The highest bubbles are held by a wire, which hangs from the top bar by a lattice.
-  across = List.filled_by(16, k => 100 + F32(k) * 0.25)
-  expect across.all(x => is_brass(scene.color(vec2(x, 1.55))) and scene.is_dark(vec2(x, 3)))
-  expect 0 < across.count(x => scene.is_dark(vec2(x, 0.5))) < 14
-
-  water = scene.color(vec2(5, size.y + 8))
-  expect hue_name(water) == "blue" and water.b < 120
-
-  // The foam is blue on the left and red on the right, and so is its reflection.
-  expect scene.color(vec2(size.x * 0.9, size.y + 2)).r
-    > scene.color(vec2(size.x * 0.15, size.y + 2)).r + 10
-  for straw in scene.first.straws {
-    stripes = List.filled_by(6, k => paleness(scene.color(straw.tip + vec2(0, 1 + F32(k) * 0.7))))
-    expect stripes.count(pale => pale > 210) >= 2 and stripes.any(pale => pale < 180)
-  }
 }
 
 test "blowing makes a bubble under the pointer, and a tap of the pin pops it" with test_tabs {
@@ -376,34 +277,6 @@ test "the keys choose a speed, which sets how many steps the same foam takes" wi
   }
 }
 
-test "a popped bubble leaves a ring of mist" with test_tabs {
-  set_time_limit(8m)
-  scene = open_paused()
-  place = scene.highest_bubble().center
-  scene.tab.press("p")
-  scene.tap(place)
-
-  highest = world.look_at(scene.twin_after(:pop, [place])).specks[..4]
-  expect scene.is_dark(place) and highest.all(speck => paleness(scene.color(speck.place)) > 70)
-}
-
-test "wetting sprays water, and turns the seams nearby blue" with test_tabs {
-  set_time_limit(8m)
-  scene = open_paused()
-  bubble = scene.highest_bubble()
-  middle = List.filled_by(9, k => bubble.center + vec2(F32(k % 3 - 1), F32(k / 3 - 1)))
-  seam = List.filled_by(10, k => bubble.center - vec2(0, bubble.radius - 1 + F32(k) * 0.35))
-  pale_before = middle.sum(place => paleness(scene.color(place)))
-  blue_before = seam.count(place => scene.color(place).b > 180)
-
-  scene.tab.click("Wet")
-  expect scene.tab.is_visible("Glowing red walls are thin enough to burst. Hold to soak them.")
-  scene.press(bubble.center)
-  run_for(scene.tab, 34ms)
-  expect middle.sum(place => paleness(scene.color(place))) > pale_before + 100
-  expect seam.count(place => scene.color(place).b > 180) > blue_before
-}
-
 test "the foam holds still until it's played, and a new foam is different" with test_tabs {
   set_time_limit(8m)
   scene = open_paused()
@@ -430,34 +303,6 @@ test "holding down the key for a new foam, a tool or a tint does no more than pr
     _ = scene.figures()
     expect scene.tab.screen() == before
   }
-}
-
-test "the foam is as it was when a lost GPU comes back" with test_tabs {
-  set_time_limit(8m)
-  scene = open_paused()
-  scene.tab.click("Pop")
-  scene.tap(scene.highest_bubble().center)
-  scene.tab.lose_gpu(missing_for: 1s)
-  run_for(scene.tab, 2100ms)
-  expect scene.is_dark(scene.highest_bubble().center)
-  expect hue_name(scene.color(scene.bubble_dyed(red).center)) == "red"
-}
-
-test "a tall, narrow window has room for the whole frame, and the pin lands where it's put"
-    with test_tabs {
-  set_time_limit(8m)
-  scene = open_paused(width: 320, height: 1000)
-  size = scene.first.size()
-  expect size.y > 1.9 * size.x
-  for place in [vec2(50, -0.7), vec2(-0.7, 30), vec2(size.x + 0.7, 30), vec2(50, size.y + 11.7)] {
-    expect is_brass(scene.color(place))
-  }
-
-  place = scene.highest_bubble().center
-  expect not scene.is_dark(place)
-  scene.tab.click("Pop")
-  scene.tap(place)
-  expect scene.is_dark(place)
 }
 
 test "nothing is cut off or overlaps in a tall, narrow window, and the frame holds still"

@@ -1,0 +1,149 @@
+// What the page's tests share. A scene is the page in a tab with a GPU. Its first foam always has
+// the same seed, so a test can start a twin of that world to learn what the page should show.
+//
+// Drawing is slow in a test, so it's always off, except inside `Scene.draw`.
+import shading { Vec2, direction, vec2 }
+import test_tabs { BrowserTab, TestColor, css, open_blank_tab, wait }
+import ../blower { Switch }
+import ../framing
+import ../hand { Tool, Touch }
+import ../looks { Look }
+import ../snapshot { Snapshot }
+import ../world { Input, World }
+
+// ## Opening the page
+
+// `first` is the foam at 0:00.
+pub data Scene { tab: BrowserTab, canvas_size: Vec2, first: Snapshot, frame_time: Duration = 17ms }
+
+// With reduced motion, the page starts paused.
+pub fn open_paused(width: Int = 1060, height: Int = 534, has_touch_screen: Bool = false) -> Scene {
+  tab = open_blank_tab()
+  if has_touch_screen { tab.add_touch_screen() }
+  tab.add_gpu()
+  tab.set_gpu_drawing(false)
+  tab.set_reduced_motion(true)
+  tab.resize(width, height)
+  tab.visit("/")
+  wait(34ms)
+  box = tab.bounding_box(css("canvas"))
+  canvas_size = vec2(F32(box.width), F32(box.height)).map(shading.round)
+  Scene { tab, canvas_size, first: world.look_at(first_world(canvas_size)) }
+}
+
+// ## The twin
+
+fn first_world(canvas_size: Vec2) -> World {
+  world.start(1, canvas_size.x / canvas_size.y, Switch {})
+}
+
+// The world as the page has it at 0:00.
+pub fn Scene.twin(self) -> World { first_world(@canvas_size) }
+
+// The same after one press, which is at each place for a step.
+pub fn Scene.twin_after(self, tool: Tool, places: [Vec2]) -> World {
+  var twin = @twin()
+  for index, place in places {
+    world.step(edit twin, Input { touch: Touch { tool, place, is_new: index == 0 } })
+  }
+
+  twin
+}
+
+// ## Places in the first foam, in cells
+
+pub fn Scene.large_bubbles(self) -> List<Look> {
+  @first.bubbles.filter(bubble => bubble.radius > 6)
+}
+
+pub fn Scene.highest_bubble(self) -> Look {
+  @large_bubbles().min_by(bubble => bubble.center.y) else panic("There's no foam.")
+}
+
+pub table Hue | angle: F32 {
+  red         | 0.4
+  green       | 2.6
+  blue        | 4.4
+}
+
+pub fn Scene.bubble_dyed(self, hue: Hue) -> Look {
+  dye = direction(hue.angle)
+  @large_bubbles().max_by(bubble => bubble.dye.dot(dye)) else panic("There's no foam.")
+}
+
+// A place in the open air, well clear of every bubble.
+pub fn Scene.clearing(self) -> Vec2 {
+  places = List.filled_by(20, index => vec2(30 + F32(index) * 12, 25))
+  places.first_where(
+    place => @first.bubbles.all(bubble => (bubble.center - place).length() > bubble.radius + 20)
+  ) else panic("There's no clearing.")
+}
+
+// ## The pointer
+
+// It's measured from the canvas's top left corner.
+pub data Pixel { x: F64, y: F64 }
+
+pub fn Scene.pixel(self, place: Vec2) -> Pixel {
+  camera = framing.camera(@first.size(), @canvas_size)
+  pixel = (place - camera.top_left) / camera.size * @canvas_size
+  Pixel { x: F64(pixel.x), y: F64(pixel.y) }
+}
+
+pub fn Scene.point_at(self, place: Vec2) {
+  Pixel { x, y } = @pixel(place)
+  @tab.point_at(css("canvas"), x, y)
+}
+
+// The button stays down until `tab.pointer_up`.
+pub fn Scene.press(self, place: Vec2) {
+  @point_at(place)
+  @tab.pointer_down()
+}
+
+pub fn Scene.tap(self, place: Vec2) {
+  @press(place)
+  @tab.pointer_up()
+}
+
+// ## The picture
+
+// The canvas as it was just drawn. Once time has passed, draw it again.
+pub type Canvas { scene: read Scene }
+
+// This takes two frames of the page's time.
+pub fn Scene.draw(self) -> Canvas {
+  @tab.set_gpu_drawing(true)
+  wait(@frame_time * 2)
+  @tab.set_gpu_drawing(false)
+  Canvas { scene: self }
+}
+
+pub fn Canvas.color(self, place: Vec2) -> TestColor {
+  Pixel { x, y } = @scene.pixel(place)
+  @scene.tab.color_at(css("canvas"), x, y)
+}
+
+pub fn Canvas.is_dark(self, place: Vec2) -> Bool { @brightness(place) < 55 }
+
+fn Canvas.brightness(self, place: Vec2) -> Int {
+  TestColor { r, g, b, .. } = @color(place)
+  max(r, max(g, b))
+}
+
+// How near the color is to white. Dyes have little of this, and seams and glints have a lot.
+pub fn Canvas.paleness(self, place: Vec2) -> Int {
+  TestColor { r, g, b, .. } = @color(place)
+  min(r, min(g, b))
+}
+
+// A gray has none.
+pub fn Canvas.hue(self, place: Vec2) -> Hue? {
+  if @brightness(place) - @paleness(place) < 25 { return none }
+  TestColor { r, g, b, .. } = @color(place)
+  if r >= max(g, b) { Hue.red } else if g > b { Hue.green } else { Hue.blue }
+}
+
+pub fn Canvas.hues(self, bubbles: [Look]) -> List<Hue?> {
+  bubbles.map(bubble => @hue(bubble.center))
+}
