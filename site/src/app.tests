@@ -12,9 +12,6 @@ import ./world { Input }
 pub data Scene { tab: BrowserTab, canvas_size: Vec2, first: Snapshot }
 pub data Totals { bubbles: Int, held: Int, escaped: Int, blown: Int }
 
-// A tab's clock counts whole milliseconds, so waits of a single step would drift.
-const three_steps = 50ms
-
 const red = direction(0.4)
 const blue = direction(4.4)
 
@@ -72,20 +69,6 @@ pub fn Scene.tap(self, place: Vec2) {
   redraw(@tab)
 }
 
-// Holds the pointer at each place for three steps, and then lets go.
-fn Scene.drag(self, places: [Vec2]) {
-  @tab.set_gpu_drawing(false)
-  @press(places[0])
-  for place in places {
-    @point_at(place)
-    wait(three_steps)
-  }
-
-  @tab.pointer_up()
-}
-
-fn thrice_each(places: [Vec2]) -> List<Vec2> { places.flat_map(place => List.filled(3, place)) }
-
 // The world as the page should have it after one press, which is at each place for a step.
 pub fn Scene.twin_after(self, tool: Tool, places: [Vec2]) -> world.World {
   var twin = world.start(1, @canvas_size.x / @canvas_size.y, Switch {})
@@ -119,20 +102,10 @@ fn Scene.hues(self, bubbles: [Look]) -> List<Str> {
   bubbles.map(bubble => hue_name(@color(bubble.center)))
 }
 
-fn Scene.is_dark(self, place: Vec2) -> Bool { brightness(@color(place)) < 55 }
-
 fn Scene.large_bubbles(self) -> List<Look> { @first.bubbles.filter(bubble => bubble.radius > 6) }
 
 fn Scene.bubble_dyed(self, dye: Vec2) -> Look {
   @large_bubbles().max_by(bubble => bubble.dye.dot(dye)) else panic("There's no foam.")
-}
-
-// A place in the open air, well clear of every bubble.
-pub fn Scene.clearing(self) -> Vec2 {
-  places = List.filled_by(20, index => vec2(30 + F32(index) * 12, 25))
-  places.first_where(
-    place => @first.bubbles.all(bubble => (bubble.center - place).length() > bubble.radius + 20)
-  ) else panic("There's no clearing.")
 }
 
 fn brightness(color: TestColor) -> Int { max(color.r, max(color.g, color.b)) }
@@ -143,119 +116,6 @@ pub fn paleness(color: TestColor) -> Int { min(color.r, min(color.g, color.b)) }
 fn hue_name(color: TestColor) -> Str {
   if brightness(color) - paleness(color) < 25 { return "gray" }
   if color.r == brightness(color) { "red" } else if color.g > color.b { "green" } else { "blue" }
-}
-
-test "blowing makes a bubble under the pointer, and a tap of the pin pops it" with test_tabs {
-  set_time_limit(8m)
-  scene = open_paused()
-  place = scene.clearing()
-  expect scene.tab.is_visible("Hold on a bubble to inflate it, or drag to blow new ones.")
-  scene.press(place)
-  run_for(scene.tab, 300ms)
-  scene.tab.pointer_up()
-  for side in [vec2(-1, 0), vec2(1, 0), vec2(0, -1), vec2(0, 1)] {
-    expect not scene.is_dark(place + side * 4) and scene.is_dark(place + side * 16)
-  }
-
-  scene.tab.click("Pop")
-  expect scene.tab.is_visible("Tap a bubble to pop it, or drag through a row of them.")
-  expect scene.tab.attribute("Pop", "aria-pressed") == "true"
-  scene.tap(place)
-  expect scene.is_dark(place)
-}
-
-test "dragging blows a string of bubbles along the pointer's path" with test_tabs {
-  set_time_limit(8m)
-  scene = open_paused()
-  before = scene.figures()
-  path = List.filled_by(7, k => scene.clearing() + vec2(F32(k - 3) * 6, 0) + 0.3)
-  scene.drag(path)
-  after = scene.figures()
-  expect after == Totals.of(scene.twin_after(:blow, thrice_each(path)))
-  expect after.blown > before.blown
-  redraw(scene.tab)
-  for place in [path[0], path[2], path[4]] {
-    expect not scene.is_dark(place) and scene.is_dark(place - vec2(0, 12))
-  }
-}
-
-test "dragging the pin pops a row of bubbles, and moving it without a press pops none"
-    with test_tabs {
-  set_time_limit(8m)
-  scene = open_paused()
-  before = scene.figures()
-  path = List.filled_by(4, k => vec2(40.5 + F32(k) * 30, scene.first.size().y - 20.5))
-  scene.tab.click("Pop")
-  for place in path { scene.point_at(place) }
-  expect scene.figures() == before
-
-  scene.drag(path)
-  after = scene.figures()
-  expect after == Totals.of(scene.twin_after(:pop, thrice_each(path)))
-  expect after.bubbles < before.bubbles - 4
-}
-
-test "a flick of the pin pops its whole path, even if it ends off the canvas between two steps"
-    with test_tabs {
-  set_time_limit(8m)
-  scene = open_paused()
-  before = scene.figures()
-  start = vec2(60.5, scene.first.size().y - 20.5)
-  end = start + vec2(100, 45)
-  expect scene.pixel(end).1 > F64(scene.canvas_size.y)
-  scene.tab.click("Pop")
-  scene.press(start)
-  scene.point_at(end)
-  scene.tab.pointer_up()
-  after = scene.figures()
-  expect after.bubbles < before.bubbles - 2
-  expect after == Totals.of(scene.twin_after(:pop, [start, end]))
-}
-
-test "letting go off the canvas ends the press" with test_tabs {
-  set_time_limit(8m)
-  scene = open_paused()
-  (inside, above) = (scene.clearing() + 0.3, vec2(100, -10))
-  expect scene.pixel(above).1 < 0.0
-  scene.drag([inside, above])
-  scene.point_at(inside)
-  expect scene.figures() == Totals.of(scene.twin_after(:blow, thrice_each([inside, above])))
-}
-
-test "the latest finger goes on when another lifts, and stops when the touch is canceled"
-    with test_tabs {
-  set_time_limit(8m)
-  scene = open_paused()
-  scene.tab.set_gpu_drawing(false)
-  place = scene.clearing() + 0.3
-  (x, y) = scene.pixel(place)
-  scene.tab.finger_down(css("canvas"), x + 100.0, y, finger: 1)
-  scene.tab.finger_down(css("canvas"), x, y, finger: 2)
-  wait(three_steps)
-  scene.tab.finger_move(css("canvas"), x + 150.0, y, finger: 1)
-  scene.tab.finger_up(finger: 1)
-  wait(three_steps)
-  scene.tab.cancel_touch()
-  expect scene.figures() == Totals.of(scene.twin_after(:blow, List.filled(6, place)))
-}
-
-test "no tap is lost at any speed, even if several come between two frames" with test_tabs {
-  set_time_limit(8m)
-  scene = open_paused()
-  scene.tab.set_gpu_drawing(false)
-  scene.tab.click("Pop")
-  var twin = scene.twin_after(:pop, [])
-  for row, speed in ["Quarter speed", "Normal speed", "Four times speed"] {
-    scene.tab.click(speed)
-    for column in 0..3 {
-      place = vec2(40.5 + F32(column) * 90 + F32(row) * 30, scene.first.size().y - 20.5)
-      scene.press(place)
-      scene.tab.pointer_up()
-      world.step(edit twin, Input { touch: Touch { tool: :pop, place, is_new: true } })
-    }
-
-    expect scene.figures() == Totals.of(twin)
-  }
 }
 
 test "the keys choose a speed, which sets how many steps the same foam takes" with test_tabs {

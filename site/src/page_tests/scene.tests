@@ -3,7 +3,7 @@
 //
 // Drawing is slow in a test, so it's always off, except inside `Scene.draw`.
 import shading { Vec2, direction, vec2 }
-import test_tabs { BrowserTab, TestColor, css, open_blank_tab, wait }
+import test_tabs { BrowserTab, TestColor, css, open_blank_tab, role, wait }
 import ../blower { Switch }
 import ../framing
 import ../hand { Tool, Touch }
@@ -29,6 +29,14 @@ pub fn open_paused(width: Int = 1060, height: Int = 534, has_touch_screen: Bool 
   box = tab.bounding_box(css("canvas"))
   canvas_size = vec2(F32(box.width), F32(box.height)).map(shading.round)
   Scene { tab, canvas_size, first: world.look_at(first_world(canvas_size)) }
+}
+
+// The foam's steps are slow in a test, so this runs at four times, with half as many frames.
+pub fn open_hurried(width: Int = 640, height: Int = 400) -> Scene {
+  scene = open_paused(width: width, height: height)
+  scene.tab.set_frame_rate(30)
+  scene.tab.press("f")
+  Scene { ..scene, frame_time: 34ms }
 }
 
 // ## The twin
@@ -95,15 +103,91 @@ pub fn Scene.point_at(self, place: Vec2) {
   @tab.point_at(css("canvas"), x, y)
 }
 
+// A place that's measured from the window's top left corner.
+pub fn Scene.in_window(self, x: Int, y: Int) -> Pixel {
+  canvas = @tab.bounding_box(css("canvas"))
+  Pixel { x: F64(x) - canvas.x, y: F64(y) - canvas.y }
+}
+
 // The button stays down until `tab.pointer_up`.
 pub fn Scene.press(self, place: Vec2) {
   @point_at(place)
   @tab.pointer_down()
 }
 
-pub fn Scene.tap(self, place: Vec2) {
-  @press(place)
-  @tab.pointer_up()
+pub type Pointer = mouse | finger
+
+// Lands on the first pixel, and moves to each of the others after a `pause`. It lets go when it has
+// been on the last one for `last_pause`.
+pub fn Scene.stroke(
+  self,
+  pixels: [Pixel],
+  pause: Duration = 0ms,
+  last_pause: Duration = 0ms,
+  pointer: Pointer = :mouse,
+) {
+  for index, pixel in pixels {
+    if index > 0 { wait(pause) }
+    match pointer {
+      :mouse => @tab.point_at(css("canvas"), pixel.x, pixel.y)
+      :finger if index == 0 => @tab.finger_down(css("canvas"), pixel.x, pixel.y)
+      :finger => @tab.finger_move(css("canvas"), pixel.x, pixel.y)
+    }
+
+    if index == 0 and pointer == :mouse { @tab.pointer_down() }
+  }
+
+  wait(last_pause)
+  if pointer == :mouse { @tab.pointer_up() } else { @tab.finger_up() }
+}
+
+pub fn Scene.tap(self, place: Vec2) { @stroke([@pixel(place)]) }
+
+// ## The timeline
+
+// The timeline's start, the age that's shown, and the timeline's end.
+pub fn Scene.ages(self) -> List<Text> {
+  wait(70ms)
+  @tab.texts(css(".timeline p span"))
+}
+
+// It pauses within a second after that age.
+pub fn Scene.play_until(self, goal: Str) {
+  @tab.click("Play")
+  for _ in 0..2000 {
+    if @tab.texts(role(:timer)) == ["Age {goal}"] { break }
+    wait(200ms)
+  }
+
+  @tab.click("Pause")
+  expect @ages()[1] == "Age {goal}"
+}
+
+pub fn Scene.stop_at(self, second: Int) {
+  @tab.type("Timeline", "{second}")
+  wait(70ms)
+}
+
+// ## The figures
+
+pub data Totals { bubbles: Int, held: Int, escaped: Int, blown: Int }
+
+pub fn Totals.of(twin: World) -> Totals {
+  counted = world.take_census(twin)
+  Totals {
+    bubbles: counted.bubbles(),
+    held: counted.held,
+    escaped: counted.escaped,
+    blown: counted.blown,
+  }
+}
+
+// The page's figures, once they've caught up with the world.
+pub fn Scene.figures(self) -> Totals {
+  wait(300ms)
+  numbers = @tab.texts(css("dd")).filter_map(text => text.replace(",", "").to_int())
+  [bubbles, held, escaped, blown] = numbers else panic("There should be four figures.")
+  Totals { bubbles, held, escaped, blown }
 }
 
 // ## The picture
