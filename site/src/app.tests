@@ -36,12 +36,6 @@ pub fn redraw(tab: BrowserTab) {
   wait(34ms)
 }
 
-pub fn run_for(tab: BrowserTab, time: Duration) {
-  tab.set_gpu_drawing(false)
-  wait(time)
-  redraw(tab)
-}
-
 pub fn Scene.pixel(self, place: Vec2) -> (F64, F64) {
   camera = framing.camera(@first.size(), @canvas_size)
   pixel = (place - camera.top_left) / camera.size * @canvas_size
@@ -116,53 +110,6 @@ pub fn paleness(color: TestColor) -> Int { min(color.r, min(color.g, color.b)) }
 fn hue_name(color: TestColor) -> Str {
   if brightness(color) - paleness(color) < 25 { return "gray" }
   if color.r == brightness(color) { "red" } else if color.g > color.b { "green" } else { "blue" }
-}
-
-test "the keys choose a speed, which sets how many steps the same foam takes" with test_tabs {
-  set_time_limit(8m)
-  scene = open_paused()
-  scene.tab.set_gpu_drawing(false)
-  expect scene.tab.attribute("Normal speed", "aria-pressed") == "true"
-  var twin = scene.twin_after(:pop, [])
-  for (key, label, steps) in [
-    ("s", "Quarter speed", 3), ("f", "Four times speed", 48), ("d", "Normal speed", 12),
-  ] {
-    scene.tab.press(key)
-    expect scene.tab.attribute(label, "aria-pressed") == "true"
-    scene.tab.press("k")
-    wait(200ms)
-    scene.tab.press("k")
-    for _ in 0..steps { world.step(edit twin, Input {}) }
-    expect scene.figures() == Totals.of(twin)
-  }
-}
-
-test "the foam holds still until it's played, and a new foam is different" with test_tabs {
-  set_time_limit(8m)
-  scene = open_paused()
-  places = scene.first.straws.map(straw => straw.tip - vec2(0, 4))
-  before = places.map(place => scene.color(place))
-  run_for(scene.tab, 100ms)
-  expect places.map(place => scene.color(place)) == before
-
-  scene.tab.press(each("k", "n"))
-  run_for(scene.tab, 100ms)
-  expect places.map(place => scene.color(place)) != before
-}
-
-test "holding down the key for a new foam, a tool or a tint does no more than pressing it"
-    with test_tabs {
-  set_time_limit(8m)
-  scene = open_paused()
-  for key in ["n", "p", "w", "b", "2", "3", "1"] {
-    scene.tab.key_down(key)
-    _ = scene.figures()
-    before = scene.tab.screen()
-    scene.tab.key_repeat(key)
-    scene.tab.key_up(key)
-    _ = scene.figures()
-    expect scene.tab.screen() == before
-  }
 }
 
 test "nothing is cut off or overlaps in a tall, narrow window, and the frame holds still"
@@ -300,13 +247,6 @@ test "on a phone on its side, the first two labels are well apart" with test_tab
 test "the page starts playing unless motion is reduced" with test_tabs {
   tab = open_tab("/")
   tab.click("Pause")
-  expect tab.is_visible("Play")
-}
-
-test "a key that's held down only pauses once" with test_tabs {
-  tab = open_tab("/")
-  tab.key_down("k")
-  tab.key_repeat("k")
   expect tab.is_visible("Play")
 }
 

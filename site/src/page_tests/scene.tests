@@ -208,6 +208,8 @@ pub fn Canvas.color(self, place: Vec2) -> TestColor {
   @scene.tab.color_at(css("canvas"), x, y)
 }
 
+pub fn Canvas.colors(self, places: [Vec2]) -> List<TestColor> { places.map(place => @color(place)) }
+
 pub fn Canvas.is_dark(self, place: Vec2) -> Bool { @brightness(place) < 55 }
 
 fn Canvas.brightness(self, place: Vec2) -> Int {
