@@ -8,10 +8,12 @@ const young = ["123", "4,826,560", "0", "4,826,560"];
 const nineDigits = ["248", "11,394,543", "101,320,657", "112,715,200"];
 const tenDigits = ["1,023", "11,394,543", "1,001,320,657", "1,012,715,200"];
 
-// This runs in the page. Words are measured by their letters, which can spill out of their box.
+// This runs in the page. Words are measured both by their box and by their letters, which can spill
+// out of it.
 function measure(figures) {
   const all = selector => [...document.querySelectorAll(selector)].filter(found => found.checkVisibility());
-  const boxOf = found => ({ ...found.getBoundingClientRect().toJSON(), name: found.ariaLabel ?? found.className });
+  const nameOf = found => found.ariaLabel ?? (found.className || found.localName);
+  const boxOf = found => ({ ...found.getBoundingClientRect().toJSON(), name: nameOf(found) });
   const lettersOf = found => {
     const range = document.createRange();
     range.selectNodeContents(found);
@@ -29,29 +31,44 @@ function measure(figures) {
     figures: all("dd").map(lettersOf),
     title: all("h1").map(lettersOf),
     hint: all("hgroup p").map(lettersOf),
+    heading: all("h1, hgroup p").map(boxOf),
+    readout: all(".figures, .legend").map(boxOf),
+    withinReadout: all(".figures div, .legend > *").map(boxOf),
+    overflowing: all("header, hgroup, hgroup p, .figures, .legend, footer")
+      .filter(found => found.scrollWidth > found.clientWidth)
+      .map(nameOf),
   };
 }
 
 const mustFit = (width, height) => (width >= 320 && height >= 480) || (width >= 568 && height >= 320);
 const overlap = (a, b) => a.left < b.right && b.left < a.right && a.top < b.bottom && b.top < a.bottom;
 
-// Gives all that's wrong with what was measured, by the README's limits.
-function* faultsIn(seen, width, height) {
-  const { room, canvas, controls, legend, labels, figures, title, hint } = seen;
-  if ([controls, legend, labels, figures].map(boxes => boxes.length).join() !== "14,1,4,4") yield "a part is missing";
-  for (const row of [labels, figures]) {
-    for (const [before, box] of row.slice(1).entries()) if (box.left - row[before].right < 8) yield `${box.name} is crowded`;
-  }
-
-  if (room.scrollWidth > room.clientWidth) yield "it scrolls sideways";
-  if (mustFit(width, height) && room.scrollHeight > room.clientHeight) yield "it scrolls";
-  if (mustFit(width, height) ? canvas.height <= height / 2 : canvas.height < 150) yield `the canvas is ${canvas.height} tall`;
-  if (height >= 550 && hint.length === 0) yield "there's no hint";
-  const parts = [canvas, ...controls, ...legend, ...labels, ...figures, ...title, ...hint];
+function* clashes(parts, room) {
   for (const [index, box] of parts.entries()) {
     if (box.left < 0 || box.top < 0 || box.right > room.clientWidth || box.bottom > room.scrollHeight) yield `${box.name} is cut off`;
     for (const other of parts.slice(0, index)) if (overlap(box, other)) yield `${box.name} overlaps ${other.name}`;
   }
+}
+
+// Gives all that's wrong with what was measured, by the README's limits.
+function* faultsIn(seen, width, height) {
+  const { room, canvas, controls, legend, labels, figures, title, hint, heading, readout, withinReadout } = seen;
+  if ([controls, legend, labels, figures].map(boxes => boxes.length).join() !== "14,1,4,4") yield "a part is missing";
+
+  // The README promises 8 pixels, and all but a narrow phone have room for more.
+  const leastGap = width >= 568 ? 12 : 8;
+  for (const row of [labels, figures]) {
+    for (const [before, box] of row.slice(1).entries()) if (box.left - row[before].right < leastGap) yield `${box.name} is crowded`;
+  }
+
+  for (const name of seen.overflowing) yield `${name} is too narrow for what's in it`;
+  if (room.scrollWidth > room.clientWidth) yield "it scrolls sideways";
+  if (mustFit(width, height) && room.scrollHeight > room.clientHeight) yield "it scrolls";
+  if (mustFit(width, height) ? canvas.height <= height / 2 : canvas.height < 150) yield `the canvas is ${canvas.height} tall`;
+  if (height >= 550 && hint.length === 0) yield "there's no hint";
+  if (height > 610 && title.length === 0) yield "there's no title";
+  yield* clashes([canvas, ...controls, ...legend, ...labels, ...figures, ...title, ...hint], room);
+  for (const boxes of [readout, withinReadout]) yield* clashes([canvas, ...controls, ...heading, ...boxes], room);
 }
 
 // Tries each hint and each legend, while the figures grow.
@@ -85,7 +102,8 @@ async function windows(page) {
 
   const widths = sizes("width", 320, [341, 375, 480, 567, 568, 600, 667, 750, 844, 900, 960, 1060, 1920]);
   const heights = sizes("height", 162, [320, 340, 375, 454, 480, 550, 553, 568, 600, 640, 1080]);
-  return widths.flatMap(width => heights.map(height => [width, height]));
+  const tall = [320, 360, 390, 768].map(width => [width, 800]);
+  return [...widths.flatMap(width => heights.map(height => [width, height])), ...tall];
 }
 
 // Forced colors give the buttons borders, which makes their rows longer.

@@ -212,8 +212,7 @@ test "going back with the pointer still down discards nothing" with test_tabs {
   expect ages(scene) == ["0:00", "Age 0:02", "0:03"]
 }
 
-test "on a phone, every control is in view, and a finger drags the timeline and not the foam"
-    with test_tabs {
+test "on a phone, a finger drags the timeline and not the foam" with test_tabs {
   set_time_limit(8m)
   scene = open_paused(width: 320, height: 640, has_touch_screen: true)
   tab = scene.tab
@@ -234,13 +233,6 @@ test "on a phone, every control is in view, and a finger drags the timeline and 
   expect scene.figures() == Totals.of(scene.twin_after(:blow, []))
   stop_at(scene, 3)
   expect scene.figures() == at_three
-
-  stop_at(scene, 1)
-  expect tab.bounding_box(css("canvas")).height > 320.0
-  for box in tab.bounding_boxes(css("button, input, .notice span")) {
-    expect box.x >= 0.0 and box.x + box.width <= 320.0
-    expect box.y >= 0.0 and box.y + box.height <= 640.0
-  }
 }
 
 test "Last burst shows the latest one slowly, and any other use of time or a tool ends that"
