@@ -87,6 +87,8 @@ pub fn Scene.clearing(self) -> Vec2 {
   ) else panic("There's no clearing.")
 }
 
+pub fn Scene.middle(self) -> Vec2 { @first.size().map(shading.floor) / 2 + 0.25 }
+
 // ## The pointer
 
 // It's measured from the canvas's top left corner.
@@ -168,6 +170,16 @@ pub fn Scene.stop_at(self, second: Int) {
   wait(70ms)
 }
 
+pub fn Scene.go_to_end(self) {
+  @tab.press_in("Timeline", "end")
+  wait(70ms)
+}
+
+pub fn Scene.shown_moment(self) -> Int {
+  second = @tab.value("Timeline").to_float() else panic("The timeline has no value.")
+  (second * 60.0).round().to_int_clamped()
+}
+
 // ## The figures
 
 pub data Totals { bubbles: Int, held: Int, escaped: Int, blown: Int }
@@ -232,4 +244,12 @@ pub fn Canvas.hue(self, place: Vec2) -> Hue? {
 
 pub fn Canvas.hues(self, bubbles: [Look]) -> List<Hue?> {
   bubbles.map(bubble => @hue(bubble.center))
+}
+
+// The figures, and the colors at places all over the frame and the trough.
+pub fn Scene.sight(self) -> (Totals, List<TestColor>) {
+  size = @first.size() + vec2(0, framing.trough_depth)
+  places = List.filled_by(40, k => size * vec2((F32(k) + 0.5) / 40, (F32(k * 17 % 40) + 0.5) / 40))
+  colors = @draw().colors(places)
+  (@figures(), colors)
 }

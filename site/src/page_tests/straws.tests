@@ -1,12 +1,9 @@
 // These follow the page as its straws are switched.
 import shading { vec2 }
 import test_tabs { BrowserTab, browser_only, wait }
-import ./app { Scene, Totals, paleness, redraw }
-import ./blower { Switch }
-import ./playback {
-  ages, middle, open_hurried, play_until, shown_moment, sight, stop_at, tap_quietly,
-}
-import ./world { Input, World }
+import ../blower { Switch }
+import ../world { Input, World }
+import ./scene { Scene, Totals, open_hurried }
 
 fn shows_on(tab: BrowserTab) -> Bool {
   match tab.attribute("Straws", "aria-pressed") {
@@ -18,48 +15,39 @@ fn shows_on(tab: BrowserTab) -> Bool {
 
 // Plays to that age, and then gives the figures at the stop for each second.
 fn figures_at(scene: Scene, seconds: [Int], until: Str) -> List<Totals> {
-  play_until(scene, until)
+  scene.play_until(until)
   figures = seconds.map(second => {
-    stop_at(scene, second)
+    scene.stop_at(second)
     scene.figures()
   })
 
-  go_to_end(scene)
+  scene.go_to_end()
   figures
-}
-
-fn go_to_end(scene: Scene) {
-  scene.tab.press_in("Timeline", "end")
-  wait(70ms)
 }
 
 // How many of the twin's straws are seen standing in the foam, going by their white stripes.
 fn straws_seen(scene: Scene, twin: World) -> Int {
-  redraw(scene.tab)
-  wait(34ms)
+  canvas = scene.draw()
   floor = scene.first.size().y
-  seen = world.look_at(twin).straws.count(straw => {
+  world.look_at(twin).straws.count(straw => {
     column = List.filled_by(12, k => vec2(straw.tip.x - 0.3, floor - 3 - F32(k) * 0.7))
-    column.count(place => paleness(scene.color(place)) > 205) >= 4
+    column.count(place => canvas.paleness(place) > 205) >= 4
   })
-
-  scene.tab.set_gpu_drawing(false)
-  seen
 }
 
 test "switched off, the straws are down within two seconds, and blow no more" with test_tabs {
   set_time_limit(10m)
   scene = open_hurried(width: 1060, height: 534)
-  play_until(scene, "0:05")
-  var twin = scene.twin_after(:pop, [])
-  moment = shown_moment(scene)
+  scene.play_until("0:05")
+  var twin = scene.twin()
+  moment = scene.shown_moment()
   for _ in 0..moment { world.step(edit twin, Input {}) }
   expect shows_on(scene.tab) and straws_seen(scene, twin) == 4
   blown = scene.figures().blown
 
   scene.tab.click("Straws")
-  play_until(scene, "0:08")
-  stop_at(scene, 7)
+  scene.play_until("0:08")
+  scene.stop_at(7)
   for _ in moment..7 * 60 { world.step(edit twin, Input { switch: Switch {}.flipped() }) }
   expect not shows_on(scene.tab) and straws_seen(scene, twin) == 0
   expect scene.figures() == Totals.of(twin) and scene.figures().blown == blown
@@ -70,7 +58,7 @@ test "at full length, a foam with no straws grows old" with test_tabs {
   browser_only()
   set_time_limit(60m)
   scene = open_hurried(width: 1060, height: 534)
-  play_until(scene, "0:05")
+  scene.play_until("0:05")
   scene.tab.click("Straws")
   [young, aged] = figures_at(scene, [6, 180], until: "3:01") else panic("There are two stops.")
   expect aged.blown == young.blown and aged.bubbles * 2 < young.bubbles
@@ -81,9 +69,9 @@ test "switched on again, the straws fill the frame, and then rest with the butto
     with test_tabs {
   set_time_limit(15m)
   scene = open_hurried()
-  play_until(scene, "0:05")
+  scene.play_until("0:05")
   scene.tab.press("r")
-  play_until(scene, "0:30")
+  scene.play_until("0:30")
   scene.tab.press("r")
   figures = figures_at(scene, [6, 30, 32, 33, 52, 55], until: "0:56")
   blown = figures.map(seen => seen.blown)
@@ -101,9 +89,9 @@ test "at full length, off and on again tops up a foam that has only begun to sin
   [full, sunk] = figures_at(scene, [40, 105], until: "1:45") else panic("There are two stops.")
   expect sunk.blown == full.blown and sunk.escaped > 0
   scene.tab.click("Straws")
-  play_until(scene, "1:46")
+  scene.play_until("1:46")
   scene.tab.click("Straws")
-  play_until(scene, "1:48")
+  scene.play_until("1:48")
   expect scene.figures().blown > sunk.blown
 }
 
@@ -117,20 +105,18 @@ test "with the straws off, a frame that's been cleared stays empty until the poi
   tab.click("Pop")
   for row in 0..4 * scene.first.height {
     y = F32(row * 7 % scene.first.height) + 0.5
-    scene.press(vec2(0.3, y))
-    scene.point_at(vec2(size.x + 1, y))
-    tab.pointer_up()
+    scene.stroke([scene.pixel(vec2(0.3, y)), scene.pixel(vec2(size.x + 1, y))])
     if row % 10 == 9 and scene.figures().bubbles == 0 { break }
   }
 
   empty = Totals { bubbles: 0, held: 0, escaped: blown, blown }
   expect scene.figures() == empty
-  play_until(scene, "0:35")
+  scene.play_until("0:35")
   expect scene.figures() == empty
 
   tab.click("Blow")
   tab.click("Play")
-  scene.press(middle(scene))
+  scene.press(scene.middle())
   wait(300ms)
   tab.pointer_up()
   after = scene.figures()
@@ -144,12 +130,12 @@ test "the switch works while paused, makes no time pass, and acts once if its ke
   set_time_limit(8m)
   scene = open_hurried()
   tab = scene.tab
-  play_until(scene, "0:03")
-  (moment, paused) = (shown_moment(scene), scene.figures())
+  scene.play_until("0:03")
+  (moment, paused) = (scene.shown_moment(), scene.figures())
   tab.press("r")
   expect not shows_on(tab) and tab.is_visible("Play")
-  expect scene.figures() == paused and shown_moment(scene) == moment
-  play_until(scene, "0:10")
+  expect scene.figures() == paused and scene.shown_moment() == moment
+  scene.play_until("0:10")
   expect scene.figures().blown == paused.blown
 
   tab.key_down("r")
@@ -186,8 +172,8 @@ test "a new foam keeps the switch, and a reload doesn't" with test_tabs {
   scene.tab.click("Straws")
   scene.tab.click("New foam")
   heap = scene.figures()
-  expect heap.bubbles > 60 and not shows_on(scene.tab) and ages(scene)[1] == "Age 0:00"
-  play_until(scene, "0:20")
+  expect heap.bubbles > 60 and not shows_on(scene.tab) and scene.ages()[1] == "Age 0:00"
+  scene.play_until("0:20")
   expect scene.figures().blown == heap.blown
   scene.tab.reload()
   expect shows_on(scene.tab)
@@ -196,9 +182,9 @@ test "a new foam keeps the switch, and a reload doesn't" with test_tabs {
 // The straws are switched off between 0:02 and 0:03, and the foam is paused after 0:05.
 fn switched_off() -> Scene {
   scene = open_hurried()
-  play_until(scene, "0:02")
+  scene.play_until("0:02")
   scene.tab.click("Straws")
-  play_until(scene, "0:05")
+  scene.play_until("0:05")
   scene
 }
 
@@ -207,20 +193,20 @@ test "at an earlier moment, the switch is as it was, can't be used, and flips ag
   set_time_limit(8m)
   scene = switched_off()
   tab = scene.tab
-  stop_at(scene, 4)
-  first_time = sight(scene)
+  scene.stop_at(4)
+  first_time = scene.sight()
   for (second, was_on) in [(3, false), (1, true)] {
-    stop_at(scene, second)
+    scene.stop_at(second)
     expect shows_on(tab) == was_on and tab.attribute("Straws", "aria-disabled") == "true"
     tab.press("r")
-    expect ages(scene) == ["0:00", "Age 0:0{second}", "0:05"] and shows_on(tab) == was_on
+    expect scene.ages() == ["0:00", "Age 0:0{second}", "0:05"] and shows_on(tab) == was_on
   }
 
   tab.press("r")
-  play_until(scene, "0:06")
+  scene.play_until("0:06")
   expect not shows_on(tab) and tab.attribute("Straws", "aria-disabled") == "false"
-  stop_at(scene, 4)
-  expect sight(scene) == first_time
+  scene.stop_at(4)
+  expect scene.sight() == first_time
 }
 
 test "a flip during a pause is still there after a look at the past" with test_tabs {
@@ -228,11 +214,11 @@ test "a flip during a pause is still there after a look at the past" with test_t
   scene = switched_off()
   blown = scene.figures().blown
   scene.tab.click("Straws")
-  stop_at(scene, 4)
+  scene.stop_at(4)
   expect not shows_on(scene.tab)
-  go_to_end(scene)
+  scene.go_to_end()
   expect shows_on(scene.tab)
-  play_until(scene, "0:07")
+  scene.play_until("0:07")
   expect scene.figures().blown > blown
 }
 
@@ -240,20 +226,20 @@ test "a tool at an earlier moment discards the later switching" with test_tabs {
   set_time_limit(8m)
   scene = switched_off()
   blown = scene.figures().blown
-  stop_at(scene, 1)
+  scene.stop_at(1)
   scene.tab.click("Wet")
-  tap_quietly(scene, middle(scene))
-  expect ages(scene) == ["0:00", "Age 0:01", "0:01"] and shows_on(scene.tab)
-  play_until(scene, "0:05")
+  scene.tap(scene.middle())
+  expect scene.ages() == ["0:00", "Age 0:01", "0:01"] and shows_on(scene.tab)
+  scene.play_until("0:05")
   expect scene.figures().blown > blown
 }
 
 test "a new foam that's started from an earlier moment keeps the latest choice" with test_tabs {
   set_time_limit(8m)
   scene = switched_off()
-  stop_at(scene, 1)
+  scene.stop_at(1)
   scene.tab.click("New foam")
   heap = scene.figures()
-  play_until(scene, "0:02")
+  scene.play_until("0:02")
   expect not shows_on(scene.tab) and scene.figures().blown == heap.blown
 }
