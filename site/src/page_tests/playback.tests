@@ -1,57 +1,14 @@
-// These follow the page through time. The foam's steps are slow in a test, so most hurry.
-import shading { Vec2, vec2 }
-import test_tabs { TestColor, becomes_true, browser_only, css, role, wait }
-import ./app { Scene, Totals, open_paused, redraw }
-import ./blower { Switch }
-import ./draw/outlines { lowered }
-import ./history
-import ./timeline { age }
-import ./world { Input }
+// These follow the page through time: the timeline, playing on, and Last burst.
+import shading { vec2 }
+import test_tabs { TestColor, becomes_true, browser_only, css, wait }
+import ../blower { Switch }
+import ../draw/outlines { lowered }
+import ../history
+import ../timeline { age }
+import ../world { Input }
+import ./scene { Scene, Totals, open_hurried, open_paused }
 
 const warning = "This is the past. Using a tool discards all that's later."
-
-pub fn open_hurried(width: Int = 640, height: Int = 400) -> Scene {
-  scene = open_paused(width: width, height: height)
-  scene.tab.set_gpu_drawing(false)
-  scene.tab.set_frame_rate(30)
-  scene.tab.press("f")
-  scene
-}
-
-// The timeline's start, the age that's shown, and the timeline's end.
-pub fn ages(scene: Scene) -> List<Text> {
-  wait(70ms)
-  scene.tab.texts(css(".timeline p span"))
-}
-
-// It pauses within a second after that age.
-pub fn play_until(scene: Scene, goal: Str) {
-  scene.tab.click("Play")
-  for _ in 0..2000 {
-    if scene.tab.texts(role(:timer)) == ["Age {goal}"] { break }
-    wait(200ms)
-  }
-
-  scene.tab.click("Pause")
-  expect ages(scene)[1] == "Age {goal}"
-}
-
-pub fn stop_at(scene: Scene, second: Int) {
-  scene.tab.type("Timeline", "{second}")
-  wait(70ms)
-}
-
-// The figures, and the colors at places all over the frame and the trough.
-pub fn sight(scene: Scene) -> (Totals, List<TestColor>) {
-  redraw(scene.tab)
-  wait(34ms)
-  size = scene.first.size() + vec2(0, 11)
-  colors = List.filled_by(
-    40,
-    k => scene.color(size * vec2((F32(k) + 0.5) / 40, (F32(k * 17 % 40) + 0.5) / 40)),
-  )
-  (scene.figures(), colors)
-}
 
 // The moments of the bursts that are marked on the timeline.
 fn marks(scene: Scene) -> List<Int> {
@@ -61,28 +18,16 @@ fn marks(scene: Scene) -> List<Int> {
   })
 }
 
-pub fn shown_moment(scene: Scene) -> Int {
-  second = scene.tab.value("Timeline").to_float() else panic("The timeline has no value.")
-  (second * 60.0).round().to_int_clamped()
-}
-
-pub fn tap_quietly(scene: Scene, place: Vec2) {
-  scene.press(place)
-  scene.tab.pointer_up()
-}
-
-pub fn middle(scene: Scene) -> Vec2 { scene.first.size().map(shading.floor) / 2 + 0.25 }
-
 // A bubble is popped between 0:30 and 0:31, and the foam is paused after 0:40.
 fn popped_once() -> Scene {
   scene = open_hurried()
-  play_until(scene, "0:30")
+  scene.play_until("0:30")
   scene.tab.click("Pop")
   before = scene.figures()
-  tap_quietly(scene, middle(scene))
+  scene.tap(scene.middle())
   after = scene.figures()
   expect before.escaped == 0 and after.escaped == before.held - after.held > 0
-  play_until(scene, "0:41")
+  scene.play_until("0:41")
   scene
 }
 
@@ -90,19 +35,19 @@ fn popped_once() -> Scene {
 fn compare_lives(from: Int, back_to: Int, until: Int) {
   alone = open_hurried()
   alone.tab.press("d")
-  play_until(alone, age(until * 60))
-  stop_at(alone, until)
-  expected = sight(alone)
+  alone.play_until(age(until * 60))
+  alone.stop_at(until)
+  expected = alone.sight()
   alone.tab.close()
 
   scene = open_hurried()
-  play_until(scene, age(from * 60))
-  stop_at(scene, back_to)
-  expect ages(scene) == ["0:00", "Age {age(back_to * 60)}", age(from * 60)]
-  expect sight(scene) != expected
-  play_until(scene, age(until * 60))
-  stop_at(scene, until)
-  expect sight(scene) == expected
+  scene.play_until(age(from * 60))
+  scene.stop_at(back_to)
+  expect scene.ages() == ["0:00", "Age {age(back_to * 60)}", age(from * 60)]
+  expect scene.sight() != expected
+  scene.play_until(age(until * 60))
+  scene.stop_at(until)
+  expect scene.sight() == expected
 }
 
 test "a foam that's taken back and hurried lives the same life as one that's left alone"
@@ -123,15 +68,15 @@ test "at full length, the timeline covers the last five minutes, and memory stop
   browser_only()
   set_time_limit(60m)
   scene = open_hurried()
-  play_until(scene, "5:30")
+  scene.play_until("5:30")
   full = scene.tab.memory()
-  play_until(scene, "7:00")
+  scene.play_until("7:00")
   expect scene.tab.memory() < full * 105 / 100
   for (end, arrow, shown) in [("end", "right", "Age 7:00"), ("home", "left", "Age 2:00")] {
     scene.tab.press_in("Timeline", end)
-    before = sight(scene)
+    before = scene.sight()
     scene.tab.press(arrow)
-    expect ages(scene) == ["2:00", shown, "7:00"] and sight(scene) == before
+    expect scene.ages() == ["2:00", shown, "7:00"] and scene.sight() == before
   }
 }
 
@@ -140,41 +85,41 @@ test "going back undoes a pop, which then happens again by itself" with test_tab
   scene = popped_once()
   expect not scene.tab.is_visible(warning)
   expect scene.tab.is_disabled("Last burst") and marks(scene).is_empty()
-  stop_at(scene, 40)
-  first_time = sight(scene)
-  stop_at(scene, 29)
+  scene.stop_at(40)
+  first_time = scene.sight()
+  scene.stop_at(29)
   expect scene.figures().escaped == 0 and scene.tab.is_visible(warning)
-  play_until(scene, "0:40")
+  scene.play_until("0:40")
   expect scene.figures().escaped == first_time.0.escaped and scene.tab.is_visible(warning)
-  stop_at(scene, 40)
-  expect sight(scene) == first_time
-  play_until(scene, "0:43")
-  expect ages(scene) == ["0:00", "Age 0:43", "0:43"] and not scene.tab.is_visible(warning)
+  scene.stop_at(40)
+  expect scene.sight() == first_time
+  scene.play_until("0:43")
+  expect scene.ages() == ["0:00", "Age 0:43", "0:43"] and not scene.tab.is_visible(warning)
 }
 
 test "only a tool that's used inside the frame discards the future" with test_tabs {
   set_time_limit(10m)
   scene = popped_once()
   last = scene.figures()
-  stop_at(scene, 29)
+  scene.stop_at(29)
   for label in ["Sides", "Wet", "Normal speed"] { scene.tab.click(label) }
-  tap_quietly(scene, vec2(50, -2))
-  expect ages(scene) == ["0:00", "Age 0:29", "0:41"]
-  scene.tab.press_in("Timeline", "end")
+  scene.tap(vec2(50, -2))
+  expect scene.ages() == ["0:00", "Age 0:29", "0:41"]
+  scene.go_to_end()
   expect scene.figures() == last and not scene.tab.is_visible(warning)
 
-  stop_at(scene, 29)
-  tap_quietly(scene, middle(scene))
-  expect ages(scene) == ["0:00", "Age 0:29", "0:29"] and not scene.tab.is_visible(warning)
+  scene.stop_at(29)
+  scene.tap(scene.middle())
+  expect scene.ages() == ["0:00", "Age 0:29", "0:29"] and not scene.tab.is_visible(warning)
   scene.tab.press("f")
-  play_until(scene, "0:40")
+  scene.play_until("0:40")
   expect scene.figures().escaped == 0
 }
 
 test "the arrows pause, repeat when held, and show each stop as it was" with test_tabs {
   set_time_limit(8m)
   scene = open_hurried()
-  var twin = scene.twin_after(:pop, []), stops = List<Totals>()
+  var twin = scene.twin(), stops = List<Totals>()
   for _ in 0..=3 {
     stops.push(Totals.of(twin))
     for _ in 0..60 { world.step(edit twin, Input {}) }
@@ -190,7 +135,7 @@ test "the arrows pause, repeat when held, and show each stop as it was" with tes
   expect scene.figures() == stops[1]
   for _ in 0..2 { scene.tab.key_repeat("left") }
   scene.tab.key_up("left")
-  expect scene.figures() == stops[0] and ages(scene) == ["0:00", "Age 0:00", "0:03"]
+  expect scene.figures() == stops[0] and scene.ages() == ["0:00", "Age 0:00", "0:03"]
 
   scene.tab.key_down("right")
   for _ in 0..2 { scene.tab.key_repeat("right") }
@@ -204,22 +149,21 @@ test "the arrows pause, repeat when held, and show each stop as it was" with tes
 test "going back with the pointer still down discards nothing" with test_tabs {
   set_time_limit(8m)
   scene = open_hurried()
-  play_until(scene, "0:03")
-  scene.press(middle(scene))
+  scene.play_until("0:03")
+  scene.press(scene.middle())
   for _ in 0..2 { scene.tab.press("left") }
   wait(500ms)
-  scene.point_at(middle(scene) + 5)
-  expect ages(scene) == ["0:00", "Age 0:02", "0:03"]
+  scene.point_at(scene.middle() + 5)
+  expect scene.ages() == ["0:00", "Age 0:02", "0:03"]
 }
 
 test "on a phone, a finger drags the timeline and not the foam" with test_tabs {
   set_time_limit(8m)
   scene = open_paused(width: 320, height: 640, has_touch_screen: true)
   tab = scene.tab
-  tab.set_gpu_drawing(false)
   tab.press("f")
-  play_until(scene, "0:03")
-  stop_at(scene, 3)
+  scene.play_until("0:03")
+  scene.stop_at(3)
   at_three = scene.figures()
   tab.click("Play")
 
@@ -227,11 +171,11 @@ test "on a phone, a finger drags the timeline and not the foam" with test_tabs {
   tab.finger_down("Timeline", slider.width - 8.0, 12.0)
   expect tab.is_visible("Play")
   tab.finger_move("Timeline", slider.width / 2.0, -20.0)
-  expect ages(scene) == ["0:00", "Age 0:02", "0:03"]
+  expect scene.ages() == ["0:00", "Age 0:02", "0:03"]
   tab.finger_move("Timeline", 2.0, -60.0)
   tab.finger_up()
-  expect scene.figures() == Totals.of(scene.twin_after(:blow, []))
-  stop_at(scene, 3)
+  expect scene.figures() == Totals.of(scene.twin())
+  scene.stop_at(3)
   expect scene.figures() == at_three
 }
 
@@ -240,38 +184,37 @@ test "Last burst shows the latest one slowly, and any other use of time or a too
   set_time_limit(30m)
   scene = open_hurried()
   tab = scene.tab
-  play_until(scene, "2:00")
+  scene.play_until("2:00")
   tab.click("Normal speed")
-  (bursts, end) = (marks(scene), shown_moment(scene))
+  (bursts, end) = (marks(scene), scene.shown_moment())
   expect bursts.size > 5 and bursts == bursts.sorted()
-  stop_at(scene, 118)
+  scene.stop_at(118)
   burst = bursts.last_where(moment => moment <= 118 * 60) else panic("Nothing has burst.")
 
   tab.click("Last burst")
   wait(34ms)
-  expect burst - 120 <= shown_moment(scene) <= burst - 119 and tab.is_visible(warning)
+  expect burst - 120 <= scene.shown_moment() <= burst - 119 and tab.is_visible(warning)
   wait(8s)
-  expect burst <= shown_moment(scene) <= burst + 1 and tab.is_visible("Pause")
+  expect burst <= scene.shown_moment() <= burst + 1 and tab.is_visible("Pause")
   wait(5s)
-  expect shown_moment(scene) == burst + 60 and tab.is_visible("Play")
+  expect scene.shown_moment() == burst + 60 and tab.is_visible("Play")
   expect tab.attribute("Normal speed", "aria-pressed") == "true"
-  tab.press_in("Timeline", "end")
-  wait(70ms)
-  expect shown_moment(scene) == end and marks(scene) == bursts
+  scene.go_to_end()
+  expect scene.shown_moment() == end and marks(scene) == bursts
 
   // Each of these ends a showing of the first burst, and the foam then plays on past it.
   first = bursts[0]
   for ending in [["d"], ["k", "k"], ["right", "k"], []] {
-    stop_at(scene, first / 60 - 1)
+    scene.stop_at(first / 60 - 1)
     expect tab.is_disabled("Last burst")
-    stop_at(scene, first / 60 + 1)
-    last = bursts.last_where(moment => moment <= shown_moment(scene)) else first
+    scene.stop_at(first / 60 + 1)
+    last = bursts.last_where(moment => moment <= scene.shown_moment()) else first
     tab.click("Last burst")
     wait(200ms)
     for key in ending { tab.press(key) }
-    if ending.is_empty() { tap_quietly(scene, middle(scene)) }
+    if ending.is_empty() { scene.tap(scene.middle()) }
     wait(3500ms)
-    expect shown_moment(scene) > last + 60 and tab.is_visible("Pause")
+    expect scene.shown_moment() > last + 60 and tab.is_visible("Pause")
   }
 
   tab.press("f")
@@ -280,14 +223,12 @@ test "Last burst shows the latest one slowly, and any other use of time or a too
   wait(200ms)
   expect tab.is_visible(warning)
   tab.click("New foam")
-  expect ages(scene)[2] == "0:00" and marks(scene).is_empty() and tab.is_disabled("Last burst")
+  expect scene.ages()[2] == "0:00" and marks(scene).is_empty() and tab.is_disabled("Last burst")
 }
 
 fn is_ember(color: TestColor) -> Bool {
   color.r > 220 and color.r > color.b + 25 and color.r > color.g
 }
-
-fn is_white(color: TestColor) -> Bool { min(color.r, min(color.g, color.b)) > 215 }
 
 test "on a phone, Last burst rings a wall, which is drawn as embers in every tint until it goes"
     with test_tabs {
@@ -303,41 +244,41 @@ test "on a phone, Last burst rings a wall, which is drawn as embers in every tin
 
   // Just before the burst, the loop passes below the wall's lowest place.
   tab.click("Last burst")
-  wait(7800ms)
-  redraw(tab)
-  history.go_to(edit twin, shown_moment(scene))
+  wait(7766ms)
+  ringed = scene.draw()
+  history.go_to(edit twin, scene.shown_moment())
   places = history.look_at(twin, burst).spotlight.places.map(lowered)
   lowest = places.max_by(place => place.y) else panic("No wall is pointed out.")
   below = List.filled_by(5, k => lowest + vec2(0, 3.7 + F32(k) * 0.35))
-  expect below.any(place => is_white(scene.color(place)))
+  expect below.any(place => ringed.paleness(place) > 215)
   tab.click("Pause")
-  redraw(tab)
-  expect not below.any(place => is_white(scene.color(place)))
+  plain = scene.draw()
+  expect not below.any(place => plain.paleness(place) > 215)
 
   middle_of_wall = places[places.size / 2]
   around = List.filled_by(9, k => middle_of_wall + vec2(F32(k % 3 - 1), F32(k / 3 - 1)) * 0.7)
   beside = [vec2(-1.5, 0.5), vec2(1.5, 0.5), vec2(0, 1.5)].map(offset => middle_of_wall + offset)
   for tint in ["Dye", "Sides", "Pressure"] {
     tab.click(tint)
-    redraw(tab)
-    expect around.any(place => is_ember(scene.color(place)))
-    expect beside.any(place => scene.color(place).g < 80 and scene.color(place).b < 80)
+    canvas = scene.draw()
+    expect canvas.colors(around).any(is_ember)
+    expect canvas.colors(beside).any(color => color.g < 80 and color.b < 80)
   }
 
   // Once it's wet, it's a pale seam again.
   tab.click("Dye")
   tab.click("Wet")
   scene.tap(middle_of_wall + vec2(0, 1))
-  expect not around.any(place => is_ember(scene.color(place)))
+  expect not scene.draw().colors(around).any(is_ember)
 }
 
 test "a new foam starts a new timeline, at the same speed" with test_tabs {
   set_time_limit(10m)
   scene = open_hurried()
-  play_until(scene, "1:00")
-  stop_at(scene, 10)
+  scene.play_until("1:00")
+  scene.stop_at(10)
   scene.tab.click("New foam")
-  expect ages(scene) == ["0:00", "Age 0:00", "0:00"] and not scene.tab.is_visible(warning)
+  expect scene.ages() == ["0:00", "Age 0:00", "0:00"] and not scene.tab.is_visible(warning)
   expect scene.tab.is_disabled("Last burst")
   fresh = scene.figures()
   for key in ["right", "left"] {
