@@ -56,3 +56,15 @@ test "a key that's held down only pauses once" with test_tabs {
   tab.key_repeat("k")
   expect tab.is_visible("Play")
 }
+
+test "on the timeline, the down and up arrows go to the neighboring stop" with test_tabs {
+  set_time_limit(8m)
+  scene = open_paused(width: 1060, height: 600)
+  scene.tab.click("Play")
+  wait(3500ms)
+  for (key, second) in [("down", 3), ("down", 2), ("up", 3)] {
+    scene.tab.press_in("Timeline", key)
+    expect scene.ages()[1] == "Age 0:0{second}" and scene.shown_moment() == second * 60
+    expect scene.tab.is_visible("Play")
+  }
+}

@@ -29,6 +29,23 @@ test "the canvas has the size that gives the foam its life" with test_tabs {
   expect scene.canvas_size == canvas_size
 }
 
+test "the canvas has its size in each layout, as the window changes" with test_tabs {
+  set_time_limit(8m)
+  tab = open_paused(width: 1060, height: 600).tab
+  for (width, height, canvas_width, canvas_height) in [
+    (1040, 600, 1024.0, 418.0),
+    (760, 600, 744.0, 378.0),
+    (600, 500, 584.0, 374.0),
+    (567, 610, 551.0, 400.0),
+    (420, 700, 404.0, 423.0),
+    (420, 549, 404.0, 344.0),
+  ] {
+    tab.resize(width, height)
+    box = tab.bounding_box(css("canvas"))
+    expect (box.width.round(), box.height.round()) == (canvas_width, canvas_height)
+  }
+}
+
 test "on a phone either way up, a finger can use the buttons, and Wet's hint shows if there's room"
     with test_tabs {
   set_time_limit(8m)

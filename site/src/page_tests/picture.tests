@@ -129,7 +129,7 @@ test "wetting sprays water, and turns the seams nearby blue" with test_tabs {
 
   scene.tab.click("Wet")
   expect scene.tab.is_visible("Glowing red walls are thin enough to burst. Hold to soak them.")
-  scene.press(bubble.center)
+  scene.press(scene.pixel(bubble.center))
   wait(34ms)
   wet = scene.draw()
   expect middle.sum(place => wet.paleness(place)) > pale_before + 100

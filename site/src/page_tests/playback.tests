@@ -150,7 +150,7 @@ test "going back with the pointer still down discards nothing" with test_tabs {
   set_time_limit(8m)
   scene = open_hurried()
   scene.play_until("0:03")
-  scene.press(scene.middle())
+  scene.press(scene.pixel(scene.middle()))
   for _ in 0..2 { scene.tab.press("left") }
   wait(500ms)
   scene.point_at(scene.middle() + 5)
@@ -287,4 +287,17 @@ test "a new foam starts a new timeline, at the same speed" with test_tabs {
   }
 
   expect scene.tab.attribute("Four times speed", "aria-pressed") == "true"
+}
+
+test "left alone, the first foam always lives the same life" with test_tabs {
+  set_time_limit(30m)
+  scene = open_hurried(width: 1060, height: 600)
+  expect scene.figures() == Totals { bubbles: 121, held: 4_833_920, escaped: 0, blown: 4_833_920 }
+  scene.play_until("2:01")
+  blown = 12_224_640
+  scene.stop_at(60)
+  expect scene.figures() == Totals { bubbles: 170, held: blown, escaped: 0, blown }
+  scene.stop_at(120)
+  expect scene.figures() == Totals { bubbles: 77, held: 9_405_123, escaped: 2_819_517, blown }
+  expect marks(scene)[0] == 3928
 }

@@ -21,7 +21,7 @@ test "blowing makes a bubble under the pointer, and a tap of the pin pops it" wi
   scene = open_paused()
   place = scene.clearing()
   expect scene.tab.is_visible("Hold on a bubble to inflate it, or drag to blow new ones.")
-  scene.press(place)
+  scene.press(scene.pixel(place))
   wait(300ms)
   canvas = scene.draw()
   scene.tab.pointer_up()
@@ -174,4 +174,56 @@ test "a tap of the pin that slips pops one bubble, and a drag pops a row" with t
   go_to_full_frame(scene)
   scene.stroke(along_row(scene, [530, 535, 730, 530]), pause: 100ms)
   expect scene.figures().bubbles <= 242
+}
+
+test "only the left button uses a tool" with test_tabs {
+  set_time_limit(8m)
+  scene = open_paused(width: 1060, height: 600)
+  before = scene.figures()
+  scene.tab.right_click(css("canvas"))
+  expect scene.figures() == before and scene.shown_moment() == 0
+  scene.tab.click(css("canvas"))
+  expect scene.figures().blown > before.blown
+}
+
+test "the frame keeps its shape in the middle of a taller canvas, and the pin still finds its bubble"
+    with test_tabs {
+  set_time_limit(8m)
+  (height, y) = each((600, 420), (900, 570))
+  scene = open_paused(width: 1060, height: 600)
+  before = scene.figures()
+  scene.tab.resize(1060, height)
+  expect scene.figures() == before
+  scene.tab.click("Pop")
+  scene.stroke([scene.in_window(530, y)])
+  expect bubbles_and_escaped(scene) == (120, 80_378)
+}
+
+test "a press that's held follows the choice of tool, but doesn't land again as the pin"
+    with test_tabs {
+  set_time_limit(8m)
+  scene = open_paused(width: 1060, height: 600)
+  before = scene.figures()
+  scene.tab.click("Straws")
+  scene.press(scene.in_window(530, 420))
+  wait(500ms)
+  expect scene.figures().blown > before.blown
+
+  scene.tab.press("w")
+  (blown, moment) = (scene.figures().blown, scene.shown_moment())
+  expect scene.figures().blown == blown and scene.shown_moment() > moment
+  scene.tab.press("p")
+  wait(1s)
+  expect scene.figures().escaped == 0
+}
+
+test "a tap that's held into a new foam makes its time pass, and pops nothing" with test_tabs {
+  set_time_limit(8m)
+  scene = open_paused(width: 1060, height: 600)
+  scene.tab.click("Pop")
+  scene.press(scene.in_window(530, 420))
+  expect scene.figures().escaped == 80_378
+  scene.tab.press("n")
+  wait(1500ms)
+  expect scene.ages()[1] == "Age 0:01" and scene.figures().escaped == 0
 }

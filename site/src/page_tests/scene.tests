@@ -112,8 +112,8 @@ pub fn Scene.in_window(self, x: Int, y: Int) -> Pixel {
 }
 
 // The button stays down until `tab.pointer_up`.
-pub fn Scene.press(self, place: Vec2) {
-  @point_at(place)
+pub fn Scene.press(self, pixel: Pixel) {
+  @tab.point_at(css("canvas"), pixel.x, pixel.y)
   @tab.pointer_down()
 }
 

@@ -116,7 +116,7 @@ test "with the straws off, a frame that's been cleared stays empty until the poi
 
   tab.click("Blow")
   tab.click("Play")
-  scene.press(scene.middle())
+  scene.press(scene.pixel(scene.middle()))
   wait(300ms)
   tab.pointer_up()
   after = scene.figures()
