@@ -13,8 +13,8 @@ fn tap(edit cues: Cues, press: Press) {
 fn seen(edit cues: Cues, steps: Int) -> List<Text> {
   var lines = List<Text>()
   for _ in 0..steps {
-    press = cues.next_press(:blow) else break
-    lines.push("{if press.is_new { "new " } else { "" }}{press.tool.name} {press.place.x}")
+    Contact { press, phase } = cues.next_contact(:blow) else break
+    lines.push("{if phase is :landing { "new " } else { "" }}{press.tool.name} {press.place.x}")
   }
 
   lines
@@ -37,14 +37,18 @@ test "the pin becomes a drag more than ten pixels from where it landed, and stay
   (right, down) = (each(-11..=11), each(-11..=11))
   var cues = Cues()
   cues.press(at(50))
-  _ = cues.next_press(:pop)
+  _ = cues.next_contact(:pop)
   away = vec2(F32(50 + right), F32(down))
   cues.drag(Press { ..at(50), place: away })
-  if each(false, true) { _ = cues.next_press(:pop) }
+  if each(false, true) { _ = cues.next_contact(:pop) }
   cues.drag(at(51))
   is_drag = right * right + down * down > 100
-  expect cues.next_press(:pop)
-    == if is_drag { at(51) } else { Press { ..at(50), is_resting: true } }
+  expect cues.next_contact(:pop)
+    == if is_drag {
+      Contact { press: at(51), phase: :moving }
+    } else {
+      Contact { press: at(50), phase: :resting }
+    }
 }
 
 test "Blow and Wet follow the smallest slip" {
@@ -95,4 +99,12 @@ test "taps stay on their own side of a trip to another moment, which ends a pres
   expect cues.next_moment() is none and seen(edit cues, 9) == ["new pop 1"]
   expect cues.next_moment() == 60 and not cues.is_urgent()
   expect seen(edit cues, 9) == ["new pop 3"]
+}
+
+test "a new foam gets no taps that were waiting, but does get a press that's still held" {
+  var cues = Cues()
+  tap(edit cues, at(1))
+  cues.press(at(2))
+  cues.drop_waiting()
+  expect seen(edit cues, 2) == ["blow 2", "blow 2"]
 }

@@ -14,21 +14,22 @@ const shortest_puff = 7
 
 pub type Tool = blow | pop | wet
 
-// A pointer that's held down. Its place is in cells, and may be outside the frame. `is_new` is true
-// for the first step of a press that the foam feels. If it missed the start, `came_from` is where
-// the pointer was just before. `is_resting` is true for the later steps of a tap of the pin.
-pub data Touch {
-  tool: Tool,
-  place: Vec2,
-  is_new: Bool = false,
-  is_resting: Bool = false,
-  came_from: Vec2? = none,
-}
+// Which part of a press a step is.
+// - `landing` is its first step.
+// - `moving` is a later one, which goes on from the last place, even if the pointer is still there.
+// - `resting` is a later step of a tap of the pin, which stays where it landed.
+// - `arriving` is a move that's the first that the foam feels. At an earlier moment, the foam
+//   misses a press for as long as it's outside the frame.
+pub type Phase = landing | moving | resting | arriving(from: Vec2)
 
-// Whether a new press uses its tool inside the frame. The pin may only be passing through.
-pub fn Touch.reaches(self, sheet: Sheet) -> Bool {
-  sheet.contains(@place)
-    or (@tool == :pop and path(@came_from, @place).any(place => sheet.contains(place)))
+// One step of a press. Its place is in cells, and may be outside the frame.
+pub data Touch { tool: Tool, place: Vec2, phase: Phase }
+
+// Whether it's inside the frame, or is the pin and has passed through on its way from `came_from`.
+pub fn Touch.reaches(self, sheet: Sheet, came_from: Vec2?) -> Bool {
+  if sheet.contains(@place) { return true }
+  start = came_from else return false
+  @tool == :pop and path(start, @place).any(place => sheet.contains(place))
 }
 
 data Puff { bubble: Handle, start: Vec2, steps: Size = 0 }
@@ -44,13 +45,13 @@ pub fn Hand.press(edit self, touch: Touch, edit foam: Foam, edit rng: Rng) {
   }
 
   // A tap pops one bubble at most, the one where it lands, and none while it rests there.
-  spec is_landing = touch.is_new and touch.came_from is none
+  spec is_landing = touch.phase is :landing
   claim if is_landing { Foam.pop.calls.size <= 1 }
   claim before Sheet.owner_near(_, place) {
     if is_landing and touch.tool == :pop { identical(place, touch.place) }
   }
 
-  claim if touch.is_resting { Foam.pop never called }
+  claim if touch.phase is :resting { Foam.pop never called }
 
   claim touch.tool == :pop or foam.air.escaped == old foam.air.escaped
 
@@ -60,12 +61,11 @@ pub fn Hand.press(edit self, touch: Touch, edit foam: Foam, edit rng: Rng) {
   claim before Films.wet(_, _, change) { change > 0 }
 
   is_inside = foam.sheet.contains(touch.place)
-  if touch.is_new { @last_place = touch.came_from }
-  if touch.is_new or not is_inside { @puff = none }
+  if touch.phase is :landing | :arriving(_) or not is_inside { @puff = none }
 
   match touch.tool {
     :blow => if is_inside { @blow(touch.place, edit foam, edit rng) }
-    :pop => if not touch.is_resting { pop_along(@last_place, touch.place, edit foam) }
+    :pop => pop_at(@pricked_places(touch), edit foam)
     :wet => if is_inside { wet(touch.place, edit foam) }
   }
 
@@ -97,20 +97,32 @@ fn Hand.next_puff(edit self, place: Vec2, edit foam: Foam, edit rng: Rng) -> Puf
   Puff { bubble: foam.handle(id), start: place }
 }
 
-// A quick stroke crosses several bubbles in one step, and pops them all, even on its way out of the
-// frame. A pin that's held still spares the bubbles that close in on it.
-fn pop_along(from: Vec2?, to: Vec2, edit foam: Foam) {
-  for place in path(from, to) {
+// The places where the pin pops a bubble in this step. A quick stroke crosses several.
+fn Hand.pricked_places(self, touch: Touch) -> List<Vec2> {
+  match touch.phase {
+    :landing => [touch.place]
+
+    // A still pin spares the bubbles that close in on it, be it a tap or a drag that has stopped.
+    :resting => []
+    :moving if @last_place == touch.place => []
+
+    // There's no last place if the press began in another foam.
+    :moving => if @last_place is some(from) { path(from, touch.place) } else { [touch.place] }
+    :arriving(from) => path(from, touch.place)
+  }
+}
+
+fn pop_at(places: [Vec2], edit foam: Foam) {
+  for place in places {
     if not foam.sheet.contains(place) { continue }
     if BubbleId.of(foam.sheet.owner_near(place)) is some(bubble) { foam.pop(bubble) }
   }
 }
 
 // Places that are a cell apart at most, from the end of a stroke back toward its start.
-fn path(from: Vec2?, to: Vec2) -> List<Vec2> {
-  start = from else return [to]
-  count = (to - start).length().ceil().to_int_clamped()
-  List.filled_by(count, index => to.mix(start, F32(index) / F32(count)))
+fn path(from: Vec2, to: Vec2) -> List<Vec2> {
+  count = (to - from).length().ceil().to_int_clamped()
+  List.filled_by(count, index => to.mix(from, F32(index) / F32(count)))
 }
 
 fn wet(place: Vec2, edit foam: Foam) {

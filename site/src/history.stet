@@ -2,6 +2,7 @@
 //
 // The world is saved at each whole second, with what the pointer did and how the straws' switch
 // stood in each step. Any other moment is lived again from those.
+import shading { Vec2 }
 import ./blower { Switch }
 import ./census { Census }
 import ./drops
@@ -18,7 +19,7 @@ const seconds_kept = 5 * 60
 
 // - `saved` has the world at each whole second from `start`, and `inputs` an item for each step.
 // - `earlier` is the world at the moment `shown`, unless that's the newest.
-// - `missed` is the pointer's latest touch, if the foam didn't feel it.
+// - `missed_at` is the place of the pointer's latest touch, if the foam didn't feel it.
 // - `lived` is only for the proofs. It has every moment from `start`, as it was the first time.
 pub unique type History {
   saved: List<World>,
@@ -28,7 +29,7 @@ pub unique type History {
   start: Size = 0,
   shown: Size = 0,
   bursts: List<Burst> = [],
-  missed: Touch? = none,
+  missed_at: Vec2? = none,
   lived: ProofOnly<List<World>>,
 }
   claim @start % 60 == 0 and @start <= @shown <= @start + @inputs.size
@@ -197,17 +198,19 @@ fn History.showing(self) -> read World {
 // How the switch was left at the moment shown, unless that's the newest.
 fn History.past_switch(self) -> Switch? { @inputs.get(@shown - @start)?.switch }
 
-// A press that began outside the frame at an earlier moment is new to the foam when it arrives.
-// Otherwise the hand would go on from wherever it was back then.
-fn History.feel(edit self, touch: Touch?) -> Touch? {
-  var felt = try touch
-  if @missed.take() is some(before) and not felt.is_new {
-    (felt.is_new, felt.came_from) = (true, before.place)
+// At an earlier moment, the foam misses a press until that reaches the frame. It then arrives from
+// where it was last missed, or else the hand would go on from wherever it was back then.
+fn History.feel(edit self, given: Touch?) -> Touch? {
+  touch = try given
+  came_from = if touch.phase is :landing { none } else { copy @missed_at }
+  is_missed = @earlier is not none and not @newest.is_reached_by(touch, came_from)
+  @missed_at = if is_missed { touch.place } else { none }
+  if is_missed { return none }
+  if touch.phase is :moving and came_from is some(from) {
+    return Touch { ..touch, phase: :arriving(from) }
   }
 
-  if @earlier is none or @newest.is_reached_by(felt) { return felt }
-  @missed = felt
-  none
+  touch
 }
 
 fn History.discard_future(edit self) {

@@ -18,7 +18,7 @@ fn tap(
   is_paused: Bool = false,
   switch: Switch = Switch {},
 ) -> Bool {
-  step(edit history, Input { touch: Touch { tool, place, is_new: true }, switch }, is_paused)
+  step(edit history, Input { touch: Touch { tool, place, phase: :landing }, switch }, is_paused)
 }
 
 pub fn seen(history: History) -> Likeness { likeness(history.showing()) }
@@ -83,11 +83,11 @@ test "a stroke from outside the frame changes the past when it arrives, along it
   (outside, end) = (vec2(-5, 28), each(vec2(6, 28), vec2(40, 28)))
 
   // The pin was last at the middle of the frame, which this stroke mustn't start from.
-  stroke = Touch { tool: :pop, place: end, is_new: true, came_from: outside }
+  stroke = Touch { tool: :pop, place: end, phase: :arriving(outside) }
   expected = after(history.showing(), Input { touch: stroke })
   escaped = take_census(history).escaped
   expect not tap(edit history, :pop, outside, is_paused: true)
-  expect step(edit history, Input { touch: Touch { tool: :pop, place: end } }, true)
+  expect step(edit history, Input { touch: Touch { tool: :pop, place: end, phase: :moving } }, true)
   expect seen(history) == likeness(expected) and take_census(history).escaped > escaped
   expect span(history) == (0, 241, 241)
 }
@@ -97,7 +97,11 @@ test "only the pin counts as used when it jumps right across the frame" {
   go_to(edit history, second)
   tool = each(Tool.blow, Tool.wet)
   expect not tap(edit history, tool, vec2(-5, 28), is_paused: true)
-  expect not step(edit history, Input { touch: Touch { tool, place: vec2(40, 28) } }, true)
+  expect not step(
+    edit history,
+    Input { touch: Touch { tool, place: vec2(40, 28), phase: :moving } },
+    true,
+  )
   expect span(history) == (0, 60, 300)
 }
 
@@ -253,7 +257,7 @@ test "it always shows the moment that a list of all the moments would" (acts: [A
         if now == moments.size - 1 or (0 <= x < 20 and 0 <= y < 20) {
           if moments.get(now + 1) is some(next) { switch = next.switch() }
           moments.truncate(now + 1)
-          touch = Touch { tool, place, is_new: true }
+          touch = Touch { tool, place, phase: :landing }
           moments.push(after(moments[now], Input { touch, switch }))
           now += 1
         } else if not is_paused {

@@ -1,6 +1,6 @@
 // How time passes on the page, and what's waiting for the foam's next steps.
 import ./blower { Switch }
-import ./cues { Cues, Press }
+import ./cues { Contact, Cues, Press }
 import ./hand { Tool }
 import ./pace { Speed }
 import ./timeline { Burst, Timeline }
@@ -43,7 +43,7 @@ pub fn show_last_burst() {
 }
 
 pub fn start_over() {
-  @waiting.clear()
+  @waiting.drop_waiting()
   (@timeline, @showing) = (Timeline {}, none)
 }
 
@@ -66,7 +66,7 @@ pub fn is_urgent() -> Bool { @waiting.is_urgent() }
 
 pub fn next_moment() -> Size? { @waiting.next_moment() }
 
-pub fn next_press(tool: Tool) -> Press? { @waiting.next_press(tool) }
+pub fn next_contact(tool: Tool) -> Contact? { @waiting.next_contact(tool) }
 
 // The foam has moved to another moment. `is_felt` is true if a tool was used on the way.
 pub fn follow(latest: Timeline, is_felt: Bool) {

@@ -5,7 +5,7 @@ import graphics
 import shading { Vec2, vec2 }
 import ./census { Census }
 import ./controls
-import ./cues { Press }
+import ./cues { Contact, Press }
 import ./draw/painter { Picture }
 import ./framing
 import ./hand { Touch }
@@ -36,10 +36,10 @@ fn press_of(event: PointerEvent) -> Press {
   }
 }
 
-fn touch_of(press: Press, sheet_size: Vec2) -> Touch {
-  Press { tool, place, canvas_size, is_new, is_resting, .. } = press
+fn touch_of(contact: Contact, sheet_size: Vec2) -> Touch {
+  Press { tool, place, canvas_size, .. } = contact.press
   camera = framing.camera(sheet_size, canvas_size)
-  Touch { tool, place: camera.top_left + place / canvas_size * camera.size, is_new, is_resting }
+  Touch { tool, place: camera.top_left + place / canvas_size * camera.size, phase: contact.phase }
 }
 
 // A browser may take its GPU away, as after a long sleep, and then have none for a while.
@@ -100,7 +100,7 @@ fn Show.advance(edit self, elapsed_ms: F64) {
     }
 
     if not @pace.take_step(Clock.monotonic() - began, playback.is_urgent()) { break }
-    touch = playback.next_press(controls.tool).map(press => touch_of(press, @sheet_size))
+    touch = playback.next_contact(controls.tool).map(contact => touch_of(contact, @sheet_size))
     input = Input { touch, switch: playback.switch }
     is_felt = history.step(edit @history, input, playback.is_paused)
     if is_felt or not playback.is_paused { @note_move(is_felt) }

@@ -26,7 +26,7 @@ fn Rig.at(self, x: Int, y: Int) -> Press {
 }
 
 fn Rig.step(edit self) {
-  touch = @cues.next_press(@tool).map(press => touch_of(press, small_sheet))
+  touch = @cues.next_contact(@tool).map(contact => touch_of(contact, small_sheet))
   _ = history.step(edit @history, Input { touch }, true)
 }
 
@@ -83,7 +83,7 @@ test "once a tap has landed, nothing that happens within ten pixels lets out any
       :slip(right, down) => rig.cues.drag(rig.at(x + right * 7 / 10, y + down * 7 / 10))
       :choose(tool) => rig.tool = tool
       :new_foam => {
-        rig.cues.clear()
+        rig.cues.drop_waiting()
         rig.history = Rig().history
       }
     }

@@ -97,7 +97,9 @@ pub fn World.places_before(self, rupture: Rupture) -> List<Vec2> {
 
 pub fn World.switch(self) -> Switch { @blower.switch }
 
-pub fn World.is_reached_by(self, touch: Touch) -> Bool { touch.reaches(@foam.sheet) }
+pub fn World.is_reached_by(self, touch: Touch, came_from: Vec2?) -> Bool {
+  touch.reaches(@foam.sheet, came_from)
+}
 
 // Blows a heap of suds, with a few bubbles still falling on it, so that the frame is never bare.
 fn World.lather(edit self, switch: Switch) {

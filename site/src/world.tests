@@ -1,6 +1,6 @@
 import ./foam/ids { bubble_ids }
 import ./foam/sheet { Span }
-import ./hand { Tool }
+import ./hand { Phase, Tool }
 
 test "a world starts partly full, in a frame of the window's shape" {
   aspect: F32 = each(0.6, 2.0)
@@ -75,7 +75,8 @@ test "whatever the pointer does, air stays with a bubble and only the pin lets i
     for tick in 0..3 {
       escaped = world.foam.air.escaped
       is_any_thin = world.foam.films.walls.any((_, film) => film.wetness() < 0.06)
-      touch = Touch { tool: gesture.tool, place, is_new: gesture.is_new and tick == 0 }
+      phase: Phase = if gesture.is_new and tick == 0 { :landing } else { :moving }
+      touch = Touch { tool: gesture.tool, place, phase }
       step(edit world, Input { touch })
       expect gesture.tool == :pop or is_any_thin or world.foam.air.escaped == escaped
     }

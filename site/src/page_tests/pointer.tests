@@ -118,7 +118,7 @@ test "no tap is lost at any speed, even if several come between two frames" with
     for column in 0..3 {
       place = vec2(40.5 + F32(column) * 90 + F32(row) * 30, scene.first.size().y - 20.5)
       scene.tap(place)
-      world.step(edit twin, Input { touch: Touch { tool: :pop, place, is_new: true } })
+      world.step(edit twin, Input { touch: Touch { tool: :pop, place, phase: :landing } })
     }
 
     expect scene.figures() == Totals.of(twin)

@@ -6,7 +6,7 @@ import shading { Vec2, direction, vec2 }
 import test_tabs { BrowserTab, TestColor, css, open_blank_tab, role, wait }
 import ../blower { Switch }
 import ../framing
-import ../hand { Tool, Touch }
+import ../hand { Phase, Tool, Touch }
 import ../looks { Look }
 import ../snapshot { Snapshot }
 import ../world { Input, World }
@@ -52,7 +52,8 @@ pub fn Scene.twin(self) -> World { first_world(@canvas_size) }
 pub fn Scene.twin_after(self, tool: Tool, places: [Vec2]) -> World {
   var twin = @twin()
   for index, place in places {
-    world.step(edit twin, Input { touch: Touch { tool, place, is_new: index == 0 } })
+    phase: Phase = if index == 0 { :landing } else { :moving }
+    world.step(edit twin, Input { touch: Touch { tool, place, phase } })
   }
 
   twin
