@@ -5,6 +5,7 @@ import random { Rng }
 import shading { Vec2, direction, mix, sin, vec2 }
 import ./foam/foam { Dye, Foam, Handle }
 import ./foam/sheet { cell_area }
+import ./switch { Switch }
 
 const straw_count = 4
 const full: F32 = 0.995
@@ -15,17 +16,6 @@ const air_per_step = 5 * cell_area
 // The straws reach far enough in that their bubbles don't stick to the floor.
 const raised_height: F32 = 13
 const lowered_height: F32 = -3
-
-// It counts its flips, so that the blower notices even if it goes off and on between two steps.
-pub data Switch { flips: Size = 0 }
-
-pub fn Switch.is_on(self) -> Bool { @flips % 2 == 0 }
-
-pub fn Switch.flipped(self) -> Switch {
-  claim result.is_on() != @is_on()
-
-  Switch { flips: @flips + 1 }
-}
 
 // A bubble that's still being blown.
 pub data Breath { bubble: Handle, air_left: Int }
@@ -48,12 +38,12 @@ pub type Straw { pub readonly tip: Vec2 = Vec2.zero(), hue: F32 = 0, breath: Bre
 
 pub fn Straw.dye(self) -> Dye { direction(@hue) }
 
-// `seconds` only counts the time spent blowing, and `height` is that of the straws' tips. `switch`
-// is as it stood in the last step.
+// `seconds` only counts the time spent blowing, and `height` is that of the straws' tips.
+// `last_switch` is the one that the last step went by, and tells the next one of a flip.
 pub type Blower {
   pub readonly straws: List<Straw>,
   pub readonly is_blowing: Bool = true,
-  pub readonly switch: Switch = Switch {},
+  pub readonly last_switch: Switch = Switch {},
   first_hue: F32,
   seconds: F32 = 0,
   height: F32 = raised_height,
@@ -74,13 +64,13 @@ pub fn Blower.step(edit self, switch: Switch, edit foam: Foam, edit rng: Rng) {
   claim if not switch.is_on() { identical(foam, old foam) and not @is_blowing }
 
   // Switched on, they don't wait for the foam to sink.
-  claim if switch.is_on() and switch != old @switch {
+  claim if switch.is_on() and switch != old @last_switch {
     @is_blowing == ((old foam).fullness() < full)
   }
 
-  claim @switch == switch
+  claim @last_switch == switch
 
-  was_flipped = replace(edit @switch, switch) != switch
+  was_flipped = replace(edit @last_switch, switch) != switch
   wanted = if @is_blowing or was_flipped { full } else { sunken }
   @is_blowing = switch.is_on() and foam.fullness() < wanted
   if @is_blowing { @seconds += 1.0 / 60 }

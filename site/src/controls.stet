@@ -112,7 +112,7 @@ pub view Toolbar() {
 
 // A button that's `disabled` would lose the focus when an arrow key goes back.
 view StrawsSwitch() {
-  live is_on = playback.shown_switch.is_on()
+  live is_on = playback.timeline.shown_switch(playback.newest_switch).is_on()
 
   <Button
     choice={:switch_straws}

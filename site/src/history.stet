@@ -3,7 +3,6 @@
 // The world is saved at each whole second, with what the pointer did and how the straws' switch
 // stood in each step. Any other moment is lived again from those.
 import shading { Vec2 }
-import ./blower { Switch }
 import ./census { Census }
 import ./drops
 import ./foam/air { Air }
@@ -12,6 +11,7 @@ import ./foam/foam { Foam, Rupture }
 import ./foam/sheet { Sheet }
 import ./hand { Hand, Touch }
 import ./snapshot { Snapshot, Spotlight }
+import ./switch { Switch }
 import ./timeline { Burst, Timeline }
 import ./world { Input, World, steps_per_second }
 
@@ -97,47 +97,63 @@ export fn start(seed: u32, aspect: F32, switch: Switch) -> History {
   History(world.start(seed, aspect, switch))
 }
 
+// What came of a step.
+// - `stood_still`: it's paused, and the foam felt no touch.
+// - `played`: it went on untouched, live or from an earlier moment.
+// - `touched`: a tool was used at the newest moment.
+// - `changed_past`: one was used at an earlier moment, whose switch is now the newest.
+pub type Outcome = stood_still | played | touched | changed_past(newest_switch: Switch)
+
+pub fn Outcome.is_felt(self) -> Bool { self is :touched | :changed_past(_) }
+
 // Takes a step, unless it's paused and the pointer isn't pressing. At an earlier moment, only a
-// press inside the frame counts, and it discards the future. The switch is then as it stood at that
-// moment, whatever the input says. Returns whether the foam felt a touch.
-export fn step(edit history: History, input: Input, is_paused: Bool) -> Bool {
-  claim history.shown == old history.shown + if result or not is_paused { 1 } else { 0 }
+// press inside the frame counts, and it discards the future.
+export fn step(
+  edit history: History,
+  touch: Touch?,
+  newest_switch: Switch,
+  is_paused: Bool,
+) -> Outcome {
+  spec is_felt = result.is_felt()
+  claim history.shown == old history.shown + if is_felt or not is_paused { 1 } else { 0 }
+  claim (result is :stood_still) == (history.shown == old history.shown)
 
   // Only a touch discards anything, and then just what's later than the moment shown.
   claim keeps_moments(
     old history,
     history,
-    if result { old history.shown } else { old history.end() },
+    if is_felt { old history.shown } else { old history.end() },
   )
-  claim if result { input.touch is not none and history.end() == history.shown }
-  claim if not result { history.end() == max(old history.end(), history.shown) }
+  claim if is_felt { touch is not none and history.end() == history.shown }
+  claim if not is_felt { history.end() == max(old history.end(), history.shown) }
 
   // No moment drops off before it's five minutes old, and none is kept for a second longer.
   claim history.start == old history.start or history.end() - history.start >= 5 * 60 * 60
   claim if old history.inputs.size < 301 * 60 { history.inputs.size < 301 * 60 }
 
-  // A step from the newest moment goes by the input's switch, and any other by that moment's own.
+  // A step from the newest moment goes by the newest switch, and any other by that moment's own.
   claim if history.shown > old history.shown {
     history.inputs[history.shown - 1 - history.start].switch
       == if old history.shown == old history.end() {
-        input.switch
+        newest_switch
       } else {
         old history.inputs[history.shown - history.start].switch
       }
   }
 
-  felt = history.feel(input.touch)
-  if is_paused and felt is none { return false }
-  switch = history.past_switch() else input.switch
+  felt = history.feel(touch)
+  if is_paused and felt is none { return :stood_still }
+  past_switch = history.past_switch()
   if felt is not none { history.discard_future() }
   if history.earlier is none {
-    history.live(Input { touch: felt, switch })
+    history.live(Input { touch: felt, switch: past_switch else newest_switch })
     if history.saved.size > seconds_kept + 1 { history.drop_oldest_second() }
   } else {
     history.replay()
   }
 
-  felt is not none
+  if felt is none { return :played }
+  if past_switch is some(switch) { :changed_past(switch) } else { :touched }
 }
 
 // A moment that has been discarded or has dropped off can't be shown, so the nearest one is.
@@ -183,7 +199,7 @@ export fn timeline_of(history: History) -> Timeline {
     shown: history.shown,
     newest: history.end(),
     bursts: history.bursts,
-    switch: history.past_switch() else history.newest.switch(),
+    recorded_switch: history.past_switch() else history.newest.last_switch(),
   }
 }
 
@@ -195,7 +211,7 @@ fn History.showing(self) -> read World {
   if @earlier is some(past) { past } else { @newest }
 }
 
-// How the switch was left at the moment shown, unless that's the newest.
+// The switch at the moment shown, unless that's the newest.
 fn History.past_switch(self) -> Switch? { @inputs.get(@shown - @start)?.switch }
 
 // At an earlier moment, the foam misses a press until that reaches the frame. It then arrives from

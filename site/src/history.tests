@@ -8,7 +8,7 @@ const off = Switch {}.flipped()
 pub fn small_history() -> History { History(small_world(32, 32)) }
 
 pub fn play(edit history: History, steps: Int, switch: Switch = Switch {}) {
-  for _ in 0..steps { _ = step(edit history, Input { switch }, false) }
+  for _ in 0..steps { _ = step(edit history, none, switch, false) }
 }
 
 fn tap(
@@ -18,7 +18,12 @@ fn tap(
   is_paused: Bool = false,
   switch: Switch = Switch {},
 ) -> Bool {
-  step(edit history, Input { touch: Touch { tool, place, phase: :landing }, switch }, is_paused)
+  step(edit history, Touch { tool, place, phase: :landing }, switch, is_paused).is_felt()
+}
+
+// A later step of a press, while it's paused.
+fn move(edit history: History, tool: Tool, place: Vec2) -> Bool {
+  step(edit history, Touch { tool, place, phase: :moving }, Switch {}, true).is_felt()
 }
 
 pub fn seen(history: History) -> Likeness { likeness(history.showing()) }
@@ -87,7 +92,7 @@ test "a stroke from outside the frame changes the past when it arrives, along it
   expected = after(history.showing(), Input { touch: stroke })
   escaped = take_census(history).escaped
   expect not tap(edit history, :pop, outside, is_paused: true)
-  expect step(edit history, Input { touch: Touch { tool: :pop, place: end, phase: :moving } }, true)
+  expect move(edit history, :pop, end)
   expect seen(history) == likeness(expected) and take_census(history).escaped > escaped
   expect span(history) == (0, 241, 241)
 }
@@ -97,11 +102,7 @@ test "only the pin counts as used when it jumps right across the frame" {
   go_to(edit history, second)
   tool = each(Tool.blow, Tool.wet)
   expect not tap(edit history, tool, vec2(-5, 28), is_paused: true)
-  expect not step(
-    edit history,
-    Input { touch: Touch { tool, place: vec2(40, 28), phase: :moving } },
-    true,
-  )
+  expect not move(edit history, tool, vec2(40, 28))
   expect span(history) == (0, 60, 300)
 }
 
@@ -118,7 +119,7 @@ test "playing on switches the straws as it did the first time, wherever the swit
   first_time = seen(history)
   go_to(edit history, 0)
   for moment in 0..120 {
-    expect timeline_of(history).switch.is_on() == (moment < 30)
+    expect timeline_of(history).recorded_switch.is_on() == (moment < 30)
     play(edit history, 1, switch: if moment < 30 { off } else { off.flipped() })
   }
 
@@ -129,14 +130,17 @@ test "a tool at an earlier moment goes on with the switch as it stood then" {
   var history = switched_off()
   (moment, now, then) = each((29, off, Switch {}), (30, off.flipped(), off))
   go_to(edit history, moment)
-  expect tap(edit history, :wet, vec2(16, 16), switch: now)
-  expect timeline_of(history).switch == then and span(history) == (0, moment + 1, moment + 1)
+  touch = Touch { tool: :wet, place: vec2(16, 16), phase: :landing }
+  expect step(edit history, touch, now, false) == :changed_past(then)
+  expect timeline_of(history).recorded_switch == then
+  expect span(history) == (0, moment + 1, moment + 1)
+  expect step(edit history, touch, then, false) == :touched
 }
 
 test "the switch makes no time pass while it's paused" {
   var history = switched_off()
   before = seen(history)
-  expect not step(edit history, Input { switch: off.flipped() }, true)
+  expect step(edit history, none, off.flipped(), true) == :stood_still
   expect seen(history) == before and span(history) == (0, 120, 120)
 }
 
@@ -255,7 +259,7 @@ test "it always shows the moment that a list of all the moments would" (acts: [A
         place = vec2(F32(x), F32(y))
         _ = tap(edit history, tool, place, is_paused: is_paused, switch: switch)
         if now == moments.size - 1 or (0 <= x < 20 and 0 <= y < 20) {
-          if moments.get(now + 1) is some(next) { switch = next.switch() }
+          if moments.get(now + 1) is some(next) { switch = next.last_switch() }
           moments.truncate(now + 1)
           touch = Touch { tool, place, phase: :landing }
           moments.push(after(moments[now], Input { touch, switch }))

@@ -1,8 +1,8 @@
 // How time passes on the page, and what's waiting for the foam's next steps.
-import ./blower { Switch }
 import ./cues { Contact, Cues, Press }
 import ./hand { Tool }
 import ./pace { Speed }
+import ./switch { Switch }
 import ./timeline { Burst, Timeline }
 
 pub var is_paused = Window.matches_media("(prefers-reduced-motion: reduce)")
@@ -10,14 +10,13 @@ pub var speed = Speed.normal
 pub var timeline = Timeline {}
 var waiting = Cues()
 
-// The straws' switch as it stands at the newest moment, where the foam's next step will find it.
-pub var switch = Switch {}
+// The straws' switch at the newest moment, even while an earlier one is shown.
+pub var newest_switch = Switch {}
 
 // The burst that Last burst is showing.
 pub var showing: Burst? = none
 
 pub live current_speed = if @showing is none { @speed } else { Speed.quarter }
-pub live shown_switch = if @timeline.is_past() { @timeline.switch } else { @switch }
 
 // ## What the viewer does
 
@@ -51,7 +50,7 @@ pub fn choose_speed(chosen: Speed) { (@speed, @showing) = (chosen, none) }
 
 // Doing this at an earlier moment would change the future, which only a tool may do.
 pub fn flip_switch() {
-  if not @timeline.is_past() { @switch = @switch.flipped() }
+  if not @timeline.is_past() { @newest_switch = @newest_switch.flipped() }
 }
 
 pub fn press(at: Press) { @waiting.press(at) }
@@ -68,15 +67,13 @@ pub fn next_moment() -> Size? { @waiting.next_moment() }
 
 pub fn next_contact(tool: Tool) -> Contact? { @waiting.next_contact(tool) }
 
-// The foam has moved to another moment. `is_felt` is true if a tool was used on the way.
-pub fn follow(latest: Timeline, is_felt: Bool) {
-  // A tool that changes the past discards the later switching too.
-  if is_felt { @switch = latest.switch }
+// A tool has changed the past, which discards the later switching too.
+pub fn discard_later_switching(switch_then: Switch) { @newest_switch = switch_then }
 
-  // It's only finishing the taps from before a trip, which the page already shows.
-  if @waiting.is_urgent() { return }
+pub fn follow(latest: Timeline) { @timeline = latest }
 
-  @timeline = latest
-  if is_felt { @showing = none }
-  if @showing is some(burst) and latest.shown >= burst.lead_out() { pause() }
+// A tool ends Last burst's showing, and the foam plays on. Left alone, it ends in a pause.
+pub fn end_showing_if_over(is_felt: Bool) {
+  burst = @showing else return
+  if is_felt { @showing = none } else if @timeline.shown >= burst.lead_out() { pause() }
 }

@@ -13,7 +13,6 @@ import ./history { History }
 import ./pace { Pace }
 import ./playback
 import ./timeline { Burst }
-import ./world { Input }
 
 // Figures that changed on every frame couldn't be read.
 const census_ms = 250.0
@@ -86,7 +85,7 @@ type Show {
 }
 
 fn Show.new(aspect: F32) -> Show {
-  started = history.start(controls.seed, aspect, playback.switch)
+  started = history.start(controls.seed, aspect, playback.newest_switch)
   Show { sheet_size: history.look_at(started, none).size(), history: started }
 }
 
@@ -101,15 +100,20 @@ fn Show.advance(edit self, elapsed_ms: F64) {
 
     if not @pace.take_step(Clock.monotonic() - began, playback.is_urgent()) { break }
     touch = playback.next_contact(controls.tool).map(contact => touch_of(contact, @sheet_size))
-    input = Input { touch, switch: playback.switch }
-    is_felt = history.step(edit @history, input, playback.is_paused)
-    if is_felt or not playback.is_paused { @note_move(is_felt) }
+    outcome = history.step(edit @history, touch, playback.newest_switch, playback.is_paused)
+    if outcome is :changed_past(switch) { playback.discard_later_switching(switch) }
+    if outcome is not :stood_still { @note_move(outcome.is_felt()) }
   }
 }
 
+// The foam has moved to another moment. `is_felt` is true if a tool was used on the way.
 fn Show.note_move(edit self, is_felt: Bool) {
   (@picture, @is_counted) = (none, false)
-  playback.follow(history.timeline_of(@history), is_felt)
+
+  // If it's only finishing the taps from before a trip, the page already shows where that ends.
+  if playback.is_urgent() { return }
+  playback.follow(history.timeline_of(@history))
+  playback.end_showing_if_over(is_felt)
 }
 
 // While it's paused, the figures are always those of the moment that's shown.

@@ -2,6 +2,7 @@
 import ./cues { Cues }
 import ./hand { Tool }
 import ./history { seen, small_history, span }
+import ./switch { Switch }
 
 // The small frame has a pixel for each cell, so that ten pixels cross several bubbles. Its pixels
 // run a little way outside the frame.
@@ -27,7 +28,7 @@ fn Rig.at(self, x: Int, y: Int) -> Press {
 
 fn Rig.step(edit self) {
   touch = @cues.next_contact(@tool).map(contact => touch_of(contact, small_sheet))
-  _ = history.step(edit @history, Input { touch }, true)
+  _ = history.step(edit @history, touch, Switch {}, true)
 }
 
 // Lands, acts and lets go. Any slip of more than ten pixels is halved, so that it's still a tap.

@@ -1,22 +1,27 @@
 // The part of the foam's life that can be gone back to. A moment is a number of steps since 0:00.
-import ./blower { Switch }
 import ./foam/foam { Rupture }
+import ./switch { Switch }
 import ./world { steps_per_second }
 
 // Its moment is the first at which the wall has gone.
 pub data Burst { key moment: Size, rupture: Rupture }
 
-// The bursts are those that can still be watched, in order. `switch` is as it was for the step
-// after the moment shown, or for the last step if that's the newest.
+// The bursts are those that can still be watched, in order. `recorded_switch` is the switch at the
+// moment shown as far as the history knows, which is without any flip since the newest step.
 pub data Timeline {
   start: Size = 0,
   shown: Size = 0,
   newest: Size = 0,
   bursts: List<Burst> = [],
-  switch: Switch = Switch {},
+  recorded_switch: Switch = Switch {},
 } where start <= shown <= newest and start % steps_per_second == 0
 
 pub fn Timeline.is_past(self) -> Bool { @shown < @newest }
+
+// The switch that counts at the moment shown.
+pub fn Timeline.shown_switch(self, newest_switch: Switch) -> Switch {
+  if @is_past() { @recorded_switch } else { newest_switch }
+}
 
 // The stops are the whole seconds and the newest moment. Past either end, this is that end.
 fn Timeline.stop_at(self, second: Int) -> Size {

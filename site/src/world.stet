@@ -1,7 +1,7 @@
 // Everything that moves, at one moment. Its next moment depends only on this one and an `Input`.
 import random { Rng }
 import shading { Vec2, sin, sqrt, vec2 }
-import ./blower { Blower, Breath, Switch }
+import ./blower { Blower, Breath }
 import ./census { Census }
 import ./drops { Drop }
 import ./foam/air { Air }
@@ -11,6 +11,7 @@ import ./hand { Hand, Tool, Touch }
 import ./looks { Look }
 import ./snapshot { Bead, Snapshot, Straw }
 import ./spray { Speck }
+import ./switch { Switch }
 
 pub const steps_per_second = 60
 
@@ -28,7 +29,7 @@ pub type World {
   steps: Size = 0,
 }
 
-// What the viewer does in one step: the pointer's touch, and how the straws' switch stands.
+// What one step goes by: the pointer's touch, and the straws' switch.
 pub data Input { touch: Touch? = none, switch: Switch = Switch {} }
 
 // `aspect` is the canvas's width over its height.
@@ -55,7 +56,7 @@ pub fn step(edit world: World, input: Input) -> ignorable Rupture? {
     or world.foam.air.blown == old world.foam.air.blown
   claim never uses Air.blow except [Hand.press, Blower.step]
   claim before Blower.step(_, given, _, _) { given == input.switch }
-  claim world.switch() == input.switch
+  claim world.last_switch() == input.switch
 
   Input { touch, switch } = input
   if touch is some(held) { world.hand.press(held, edit world.foam, edit world.rng) }
@@ -95,7 +96,7 @@ pub fn World.places_before(self, rupture: Rupture) -> List<Vec2> {
   snapshot.places_before(@foam, rupture)
 }
 
-pub fn World.switch(self) -> Switch { @blower.switch }
+pub fn World.last_switch(self) -> Switch { @blower.last_switch }
 
 pub fn World.is_reached_by(self, touch: Touch, came_from: Vec2?) -> Bool {
   touch.reaches(@foam.sheet, came_from)

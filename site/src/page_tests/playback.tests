@@ -1,9 +1,9 @@
 // These follow the page through time: the timeline, playing on, and Last burst.
 import shading { vec2 }
 import test_tabs { TestColor, becomes_true, browser_only, css, wait }
-import ../blower { Switch }
 import ../draw/outlines { lowered }
 import ../history
+import ../switch { Switch }
 import ../timeline { age }
 import ../world { Input }
 import ./scene { Scene, Totals, open_hurried, open_paused }
@@ -236,7 +236,10 @@ test "on a phone, Last burst rings a wall, which is drawn as embers in every tin
   scene = open_hurried(width: 320, height: 640)
   tab = scene.tab
   var twin = history.start(1, scene.canvas_size.x / scene.canvas_size.y, Switch {})
-  while history.timeline_of(twin).bursts.is_empty() { _ = history.step(edit twin, Input {}, false) }
+  while history.timeline_of(twin).bursts.is_empty() {
+    _ = history.step(edit twin, none, Switch {}, false)
+  }
+
   burst = history.timeline_of(twin).bursts[0]
   tab.click("Play")
   expect becomes_true(1m, () => tab.is_enabled("Last burst"))

@@ -4,11 +4,11 @@
 // Drawing is slow in a test, so it's always off, except inside `Scene.draw`.
 import shading { Vec2, direction, vec2 }
 import test_tabs { BrowserTab, TestColor, css, open_blank_tab, role, wait }
-import ../blower { Switch }
 import ../framing
 import ../hand { Phase, Tool, Touch }
 import ../looks { Look }
 import ../snapshot { Snapshot }
+import ../switch { Switch }
 import ../world { Input, World }
 
 // ## Opening the page

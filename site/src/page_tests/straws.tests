@@ -1,7 +1,7 @@
 // These follow the page as its straws are switched.
 import shading { vec2 }
 import test_tabs { BrowserTab, browser_only, wait }
-import ../blower { Switch }
+import ../switch { Switch }
 import ../world { Input, World }
 import ./scene { Scene, Totals, open_hurried }
 
