@@ -89,14 +89,22 @@ async function faultsAt(page, width, height) {
 // A layout is tightest at its edges. So these are the sizes on each side of every one that the
 // page's styles name, with the README's limits, some phones, and others at even steps.
 async function windows(page) {
-  const queries = await page.run(() =>
-    [...document.styleSheets].flatMap(sheet => [...sheet.cssRules]).map(rule => rule.media?.mediaText).join(),
-  );
+  const queries = await page.run(() => {
+    const queriesIn = parent => [...(parent.cssRules ?? [])].flatMap(rule => [rule.media?.mediaText, ...queriesIn(rule)]);
+    return [...document.styleSheets].flatMap(queriesIn).join();
+  });
+
+  assert(!/(min|max)-(width|height)/.test(queries), "This only reads queries such as (width <= 420px).");
+  const named = (before, after) =>
+    (queries.match(RegExp(`(?<=${before} )\\d+(?=px)|\\d+(?=px ${after})`, "g")) ?? []).map(Number);
 
   const sizes = (side, least, others) => {
-    const named = [...queries.matchAll(RegExp(`(min|max)-${side}: (\\d+)px`, "g"))];
-    assert(named.length > 0);
-    const edges = named.flatMap(([, end, size]) => [+size, +size + (end === "max" ? 1 : -1)]);
+    const edges = [
+      ...named(`${side} (<=|>)`, `< ${side}`).flatMap(last => [last, last + 1]),
+      ...named(`${side} (>=|<)`, `<= ${side}`).flatMap(first => [first - 1, first]),
+    ];
+
+    assert(edges.length > 0);
     return [...new Set([least, ...edges, ...others])].filter(size => size >= least);
   };
 

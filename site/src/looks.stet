@@ -30,11 +30,14 @@ pub fn Look.tinted(self, tint: Tint) -> Look {
   dye = match tint {
     :dye => @dye
     :sides => direction(hue_of_sides(@sides))
-    :pressure => direction(5.5 + 1.9 * @tightness)
+    :pressure => direction(hue_of_tightness(@tightness))
   }
 
   Look { ..self, dye }
 }
+
+// These two hues are in radians, and the legend goes by them too.
+pub fn hue_of_tightness(tightness: F32) -> F32 { 5.5 + 1.9 * tightness }
 
 pub fn hue_of_sides(sides: F32) -> F32 {
   0.15 + 0.85 * (sides.clamp(fewest_sides, most_sides) - fewest_sides)

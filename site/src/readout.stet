@@ -1,4 +1,5 @@
 // The figures above the frame, and the key to the tint.
+import math { tau }
 import shading { direction }
 import ./census { Census, Class }
 import ./draw/colors
@@ -18,10 +19,28 @@ pub view Legend(census: Census, tint: Tint) {
     match tint {
       :dye => <p>"Dye travels with the air, so a bubble takes on the color of what it swallows."</p>
       :sides => <SidesChart classes={census.classes}/>
-      :pressure => <p class="scale"><span>"Roomy"</span><span>"Tight"</span></p>
+      :pressure => <PressureScale/>
     }
   </div>
 }
+
+view PressureScale() {
+  <p
+    class="scale"
+    style.--roomy="{hue_in_degrees(-1)}"
+    style.--middling="{hue_in_degrees(0)}"
+    style.--tight="{hue_in_degrees(1)}"
+  >
+    <span>"Roomy"</span>
+    <span>"Tight"</span>
+  </p>
+}
+
+fn hue_in_degrees(tightness: F32) -> Int {
+  (looks.hue_of_tightness(tightness) * 360 / tau).round().to_int_clamped() % 360
+}
+
+expect [hue_in_degrees(-1), hue_in_degrees(0), hue_in_degrees(1)] == [206, 315, 64]
 
 view SidesChart(classes: [Class]) {
   tallest = max(classes.map(class => class.bubbles).max() else 0, 1)
