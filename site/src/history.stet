@@ -174,12 +174,12 @@ export fn go_to(edit history: History, moment: Int) {
   while history.shown < goal { history.replay() }
 }
 
-// It points out the wall of the burst that's awaited, until that has gone.
-export fn look_at(history: History, awaited: Burst?) -> Snapshot {
-  var seen = world.look_at(history.showing())
-  if awaited is some(burst) and history.shown < burst.moment {
+// It points out the wall of the featured burst, until that has gone.
+export fn look_at(history: History, featured_burst: Burst?) -> Snapshot {
+  var seen = world.look_at(history.shown_world())
+  if featured_burst is some(burst) and history.shown < burst.moment {
     seen.spotlight = Spotlight {
-      places: history.showing().places_before(burst.rupture),
+      places: history.shown_world().places_before(burst.rupture),
       seconds_left: F32(burst.moment - history.shown) / steps_per_second,
     }
   }
@@ -190,7 +190,7 @@ export fn look_at(history: History, awaited: Burst?) -> Snapshot {
 export fn take_census(history: History) -> Census {
   claim result.held + result.escaped == result.blown
 
-  world.take_census(history.showing())
+  world.take_census(history.shown_world())
 }
 
 export fn timeline_of(history: History) -> Timeline {
@@ -205,7 +205,7 @@ export fn timeline_of(history: History) -> Timeline {
 
 fn History.end(self) -> Size { @start + @inputs.size }
 
-fn History.showing(self) -> read World {
+fn History.shown_world(self) -> read World {
   claim identical(result, @lived[@shown - @start])
 
   if @earlier is some(past) { past } else { @newest }

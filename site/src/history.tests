@@ -26,7 +26,7 @@ fn move(edit history: History, tool: Tool, place: Vec2) -> Bool {
   step(edit history, Touch { tool, place, phase: :moving }, Switch {}, true).is_felt()
 }
 
-pub fn seen(history: History) -> Likeness { likeness(history.showing()) }
+pub fn seen(history: History) -> Likeness { likeness(history.shown_world()) }
 
 pub fn span(history: History) -> (Int, Int, Int) {
   Timeline { start, shown, newest, .. } = timeline_of(history)
@@ -89,7 +89,7 @@ test "a stroke from outside the frame changes the past when it arrives, along it
 
   // The pin was last at the middle of the frame, which this stroke mustn't start from.
   stroke = Touch { tool: :pop, place: end, phase: :arriving(outside) }
-  expected = after(history.showing(), Input { touch: stroke })
+  expected = after(history.shown_world(), Input { touch: stroke })
   escaped = take_census(history).escaped
   expect not tap(edit history, :pop, outside, is_paused: true)
   expect move(edit history, :pop, end)

@@ -14,9 +14,9 @@ var waiting = Cues()
 pub var newest_switch = Switch {}
 
 // The burst that Last burst is showing.
-pub var showing: Burst? = none
+pub var featured_burst: Burst? = none
 
-pub live current_speed = if @showing is none { @speed } else { Speed.quarter }
+pub live current_speed = if @featured_burst is none { @speed } else { Speed.quarter }
 
 // ## What the viewer does
 
@@ -24,7 +24,7 @@ pub fn toggle_pause() {
   if @is_paused { @is_paused = false } else { pause() }
 }
 
-pub fn pause() { (@is_paused, @showing) = (true, none) }
+pub fn pause() { (@is_paused, @featured_burst) = (true, none) }
 
 pub fn go_to(moment: Size) {
   pause()
@@ -38,15 +38,15 @@ pub fn go_to(moment: Size) {
 pub fn show_last_burst() {
   burst = @timeline.last_burst() else return
   go_to(@timeline.lead_in(burst))
-  (@is_paused, @showing) = (false, burst)
+  (@is_paused, @featured_burst) = (false, burst)
 }
 
 pub fn start_over() {
   @waiting.drop_waiting()
-  (@timeline, @showing) = (Timeline {}, none)
+  (@timeline, @featured_burst) = (Timeline {}, none)
 }
 
-pub fn choose_speed(chosen: Speed) { (@speed, @showing) = (chosen, none) }
+pub fn choose_speed(chosen: Speed) { (@speed, @featured_burst) = (chosen, none) }
 
 // Doing this at an earlier moment would change the future, which only a tool may do.
 pub fn flip_switch() {
@@ -74,6 +74,6 @@ pub fn follow(latest: Timeline) { @timeline = latest }
 
 // A tool ends Last burst's showing, and the foam plays on. Left alone, it ends in a pause.
 pub fn end_showing_if_over(is_felt: Bool) {
-  burst = @showing else return
-  if is_felt { @showing = none } else if @timeline.shown >= burst.lead_out() { pause() }
+  burst = @featured_burst else return
+  if is_felt { @featured_burst = none } else if @timeline.shown >= burst.lead_out() { pause() }
 }

@@ -7,8 +7,9 @@ import ./foam/survey { Pair }
 import ./looks { Look }
 import ./spray { Speck }
 
-pub data Straw { tip: Vec2, dye: Dye }
-pub data Bead { place: Vec2, size: F32 }
+// What's drawn of a straw and of a drop, as a Look is of a bubble.
+pub data StrawLook { tip: Vec2, dye: Dye }
+pub data DropLook { place: Vec2, size: F32 }
 
 // A place on a wall that's thin enough to burst, or is a moment away from that.
 pub data Flaw { place: Vec2, frailty: F32 }
@@ -23,8 +24,8 @@ pub data Snapshot {
   cells: List<u32>,
   wetness: List<F32>,
   bubbles: List<Look>,
-  straws: List<Straw>,
-  beads: List<Bead>,
+  straws: List<StrawLook>,
+  drops: List<DropLook>,
   flaws: List<Flaw>,
   specks: List<Speck>,
   time: F32,

@@ -73,12 +73,13 @@ task play {
   }
 }
 
-// `picture` is none whenever it has to be made again. `awaited` is the burst that it points out.
+// `picture` is none whenever it has to be made again. `featured_burst` is the burst that it points
+// out.
 type Show {
   history: History,
   sheet_size: Vec2,
   picture: Picture? = none,
-  awaited: Burst? = none,
+  featured_burst: Burst? = none,
   pace: Pace = Pace(),
   next_census: F64 = 0.0,
   is_counted: Bool = false,
@@ -126,8 +127,11 @@ fn Show.report(edit self, now: F64) {
 fn publish(counted: Census) { @latest_census = counted }
 
 fn Show.draw(edit self, canvas: HTMLCanvasElement) {
-  if replace(edit @awaited, playback.showing) != playback.showing { @picture = none }
-  picture = @picture.take() else Picture.of(history.look_at(@history, @awaited))
+  if replace(edit @featured_burst, playback.featured_burst) != playback.featured_burst {
+    @picture = none
+  }
+
+  picture = @picture.take() else Picture.of(history.look_at(@history, @featured_burst))
   graphics.resize_to_display(canvas, most_pixels)
   picture.paint(canvas, controls.tint)
   @picture = picture

@@ -9,7 +9,7 @@ import ./foam/foam { Foam, Rupture }
 import ./framing
 import ./hand { Hand, Tool, Touch }
 import ./looks { Look }
-import ./snapshot { Bead, Snapshot, Straw }
+import ./snapshot { DropLook, Snapshot, StrawLook }
 import ./spray { Speck }
 import ./switch { Switch }
 
@@ -82,8 +82,8 @@ pub fn look_at(world: World) -> Snapshot {
     cells: world.foam.sheet.cells.map(snapshot.pack),
     wetness: snapshot.wetness_of_cells(world.foam),
     bubbles: world.looks,
-    straws: world.blower.straws.map(straw => Straw { tip: straw.tip, dye: straw.dye() }),
-    beads: world.drops.map(drop => Bead { place: drop.place, size: drop.size }),
+    straws: world.blower.straws.map(straw => StrawLook { tip: straw.tip, dye: straw.dye() }),
+    drops: world.drops.map(drop => DropLook { place: drop.place, size: drop.size }),
     flaws: snapshot.flaws(world.foam),
     specks: world.specks,
     time,

@@ -29,11 +29,11 @@ pub fn Picture.paint(self, canvas: HTMLCanvasElement, tint: Tint) {
   lens = Lens { pixel_size: camera.size.y / F32(frame.height), time: @seen.time }
   bubbles = gpu.Buffer.of(@seen.bubbles.map(bubble => bubble.tinted(tint)))
   glow = paint_glow(edit frame, camera, bubbles)
-  marks = @paint_marks(edit frame, camera)
+  accents = @paint_accents(edit frame, camera)
 
   frame.render_to_screen(scenery.night, (edit pass) => {
     pass.camera = camera
-    @paint_foam(edit pass, lens, bubbles, glow, marks)
+    @paint_foam(edit pass, lens, bubbles, glow, accents)
     @paint_straws(edit pass, lens)
     @paint_mist(edit pass)
   })
@@ -55,14 +55,14 @@ fn paint_glow(edit frame: Frame, camera: Camera2d, bubbles: gpu.Buffer<Look>) ->
 // Drops and flaws are drawn as changes to whatever seam they're on, so they can't be seen to stray
 // off one. This picture has the drops' swelling in red, the walls' frailty in green, and
 // nearness to the wall that's pointed out in blue.
-fn Picture.paint_marks(self, edit frame: Frame, camera: Camera2d) -> Texture {
+fn Picture.paint_accents(self, edit frame: Frame, camera: Camera2d) -> Texture {
   frame.render_to_texture(frame.width / 2 + 1, frame.height / 2 + 1, transparent, (edit pass) => {
     pass.camera = camera
     pass.draw_quads(
-      gpu.Buffer.of(@seen.beads),
+      gpu.Buffer.of(@seen.drops),
       :max,
-      bead => Quad.square(bead.place, suds.bead_reach),
-      (pixel, bead) => rgb(suds.swelling_at(pixel.position_2d(), bead), 0, 0).opaque(),
+      drop => Quad.square(drop.place, suds.drop_reach),
+      (pixel, drop) => rgb(suds.swelling_at(pixel.position_2d(), drop), 0, 0).opaque(),
     )
     pass.draw_quads(
       gpu.Buffer.of(@seen.flaws),
@@ -85,7 +85,7 @@ fn Picture.paint_foam(
   lens: Lens,
   bubbles: gpu.Buffer<Look>,
   glow: Texture,
-  marks: Texture,
+  accents: Texture,
 ) {
   (size, seconds_left) = (@seen.size(), @seen.spotlight.seconds_left)
   pass.fill(pixel => {
@@ -93,12 +93,12 @@ fn Picture.paint_foam(
     source = Point { ..point, place: scenery.source_of(point, size) }
     outline = outlines.outline_at(@blurs, source.place)
     bubble = bubbles.items()[outline.bubble.to_int_clamped(0, id_count - 1)]
-    (light, mark) = (pixel.sample(glow, pixel.uv).rgb(), pixel.sample(marks, pixel.uv))
-    sound = scenery.backdrop(light) + suds.color_at(source, outline, bubble, light, mark.r)
-    foam = suds.frayed(sound, source, outline, mark.g)
+    (light, accent) = (pixel.sample(glow, pixel.uv).rgb(), pixel.sample(accents, pixel.uv))
+    sound = scenery.backdrop(light) + suds.color_at(source, outline, bubble, light, accent.r)
+    foam = suds.frayed(sound, source, outline, accent.g)
     held = scenery.behind_lattice(foam, point)
     whole = scenery.framed(scenery.under_water(held, point, size), point, size)
-    scenery.spotlit(whole, point, mark.b, seconds_left)
+    scenery.spotlit(whole, point, accent.b, seconds_left)
   })
 }
 

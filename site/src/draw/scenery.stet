@@ -2,7 +2,7 @@
 import shading { Quad, Rgb, Rgba, Vec2, exp, noise, rgb, saturate, sin, smoothstep, vec2, white }
 import ../framing { trough_depth }
 import ../looks { Look }
-import ../snapshot { Straw }
+import ../snapshot { StrawLook }
 import ./colors { Point, coverage }
 import ./outlines { headroom }
 
@@ -93,13 +93,13 @@ pub fn spotlit(color: Rgb, point: Point, near: F32, seconds_left: F32) -> Rgb {
 
 // ## The straws
 
-pub fn straw_quad(straw: Straw, size: Vec2) -> Quad {
+pub fn straw_quad(straw: StrawLook, size: Vec2) -> Quad {
   foot = vec2(straw.tip.x, size.y + trough_depth)
   Quad.rectangle(straw.tip.mix(foot, 0.5), vec2(4 * straw_radius, foot.y - straw.tip.y), 0)
 }
 
 // It's a paper straw, with a stripe of the color that it blows.
-pub fn straw_color(point: Point, straw: Straw, size: Vec2) -> Rgba {
+pub fn straw_color(point: Point, straw: StrawLook, size: Vec2) -> Rgba {
   offset = (point.place - straw.tip) / straw_radius
   stripe = smoothstep(-0.3, 0.3, sin((offset.y + offset.x * 0.8) * 1.7))
   paper = (white * 0.9).mix(colors.of_dye(straw.dye), stripe)

@@ -3,7 +3,7 @@ import shading {
   Rgb, Rgba, Vec2, black, exp, mix, noise, rgb, saturate, smoothstep, sqrt, tanh, vec2, white,
 }
 import ../looks { Look }
-import ../snapshot { Bead, Flaw }
+import ../snapshot { DropLook, Flaw }
 import ../spray { Speck }
 import ./colors { Point, coverage }
 import ./outlines { Outline }
@@ -13,14 +13,14 @@ const liquid = rgb(0.72, 0.9, 1)
 const ember = rgb(1, 0.045, 0.02)
 const deep_liquid = rgb(0.005, 0.03, 0.06)
 
-pub const bead_reach: F32 = 6
+pub const drop_reach: F32 = 6
 
 // A running drop is round below, and has a tail above.
-pub fn swelling_at(place: Vec2, bead: Bead) -> F32 {
-  offset = place - bead.place
+pub fn swelling_at(place: Vec2, drop: DropLook) -> F32 {
+  offset = place - drop.place
   head = exp(-offset.length_squared() * 0.55)
-  tail = smoothstep(bead_reach, 0, offset.length()) * smoothstep(0.5, -0.8, offset.y)
-  bead.size * mix(tail * 0.35, 1, head)
+  tail = smoothstep(drop_reach, 0, offset.length()) * smoothstep(0.5, -0.8, offset.y)
+  drop.size * mix(tail * 0.35, 1, head)
 }
 
 // `light` is the glow of the bubbles nearby.

@@ -77,8 +77,8 @@ test "a pale seam runs round a bubble, and drops shine on the seams" with test_t
   expect heights.any(height => canvas.paleness(bubble.center - vec2(0, height)) > 130)
 
   // A seam can move out from under a drop, which isn't drawn until it has caught up.
-  beads = scene.first.beads.filter(bead => bead.size == 1 and is_on_seam(scene, bead.place))
-  expect not beads.is_empty() and beads.all(bead => canvas.paleness(bead.place) > 215)
+  drops = scene.first.drops.filter(drop => drop.size == 1 and is_on_seam(scene, drop.place))
+  expect not drops.is_empty() and drops.all(drop => canvas.paleness(drop.place) > 215)
 }
 
 test "the frame, the trough and the straws are drawn" with test_tabs {
