@@ -5,6 +5,7 @@ import random { Rng }
 import shading { Vec2, direction, mix, sin, vec2 }
 import ./foam/foam { Dye, Foam, Handle }
 import ./foam/sheet { cell_area }
+import ./pace { steps_per_second }
 import ./switch { Switch }
 
 const straw_count = 4
@@ -73,7 +74,7 @@ pub fn Blower.step(edit self, switch: Switch, edit foam: Foam, edit rng: Rng) {
   was_flipped = replace(edit @last_switch, switch) != switch
   wanted = if @is_blowing or was_flipped { full } else { sunken }
   @is_blowing = switch.is_on() and foam.fullness() < wanted
-  if @is_blowing { @seconds += 1.0 / 60 }
+  if @is_blowing { @seconds += 1.0 / steps_per_second }
   @height = mix(@height, if @is_blowing { raised_height } else { lowered_height }, 0.05)
 
   for index in 0..straw_count {

@@ -1,37 +1,3 @@
-import ./foam/ids { bubble_ids }
-
-test "the blower fills the frame, rests, and starts again once the foam has sunk" {
-  var rng = random.new(1), foam = Foam(80, 50)
-  var blower = Blower(edit rng)
-  for _ in 0..600 {
-    blower.step(Switch {}, edit foam, edit rng)
-    foam.step(edit rng)
-  }
-
-  expect foam.fullness() > 0.99 and not blower.is_blowing
-
-  blown = foam.air.blown
-  for bubble in bubble_ids {
-    blower.step(Switch {}, edit foam, edit rng)
-    expect not blower.is_blowing and foam.air.blown == blown
-    foam.pop(bubble)
-    if foam.fullness() < 0.72 { break }
-  }
-
-  for _ in 0..60 { blower.step(Switch {}, edit foam, edit rng) }
-  expect blower.is_blowing and foam.air.blown > blown
-}
-
-test "a straw stops blowing when its bubble is popped, even if another is started at once" {
-  var rng = random.new(1), foam = Foam(80, 50)
-  var breath = Breath.start(edit foam, vec2(10, 40), 0, edit rng) else panic("There's no id.")
-  foam.pop(foam.bubbles()[0])
-  expect Breath.start(edit foam, vec2(70, 40), 0, edit rng) is not none
-  blown = foam.air.blown
-  expect not breath.blow(edit foam)
-  expect foam.air.blown == blown
-}
-
 const off = Switch {}.flipped()
 const on_again = off.flipped()
 
@@ -43,9 +9,11 @@ fn Rig.new() -> Rig {
   Rig { foam: Foam(80, 50), blower, rng }
 }
 
+fn Rig.step_blower(edit self, switch: Switch) { @blower.step(switch, edit @foam, edit @rng) }
+
 fn Rig.run(edit self, switch: Switch, steps: Int) {
   for _ in 0..steps {
-    @blower.step(switch, edit @foam, edit @rng)
+    @step_blower(switch)
     @foam.step(edit @rng)
   }
 }
@@ -58,13 +26,40 @@ fn Rig.pop_below(edit self, fullness: F32) {
 
 fn Rig.is_down(self) -> Bool { @blower.straws.all(straw => straw.tip.y > 50) }
 
+test "the blower fills the frame, rests, and starts again once the foam has sunk" {
+  var rig = Rig()
+  rig.run(Switch {}, 600)
+  expect rig.foam.fullness() > 0.99 and not rig.blower.is_blowing
+
+  blown = rig.foam.air.blown
+  for bubble in rig.foam.bubbles() {
+    rig.step_blower(Switch {})
+    expect not rig.blower.is_blowing and rig.foam.air.blown == blown
+    rig.foam.pop(bubble)
+    if rig.foam.fullness() < 0.72 { break }
+  }
+
+  for _ in 0..60 { rig.step_blower(Switch {}) }
+  expect rig.blower.is_blowing and rig.foam.air.blown > blown
+}
+
+test "a straw stops blowing when its bubble is popped, even if another is started at once" {
+  var rng = random.new(1), foam = Foam(80, 50)
+  var breath = Breath.start(edit foam, vec2(10, 40), 0, edit rng) else panic("There's no id.")
+  foam.pop(foam.bubbles()[0])
+  expect Breath.start(edit foam, vec2(70, 40), 0, edit rng) is not none
+  blown = foam.air.blown
+  expect not breath.blow(edit foam)
+  expect foam.air.blown == blown
+}
+
 test "switched off, the straws let go of their bubbles, sink, and stay down in an empty frame" {
   var rig = Rig()
   rig.run(Switch {}, 20)
   expect rig.blower.straws.any(straw => straw.breath is not none) and not rig.is_down()
 
   before = copy rig.foam
-  rig.blower.step(off, edit rig.foam, edit rig.rng)
+  rig.step_blower(off)
   expect rig.foam == before and rig.blower.straws.all(straw => straw.breath is none)
   rig.run(off, 60)
   expect rig.is_down() and rig.foam.air.total() == before.air.total()

@@ -6,6 +6,7 @@ import ./foam/foam { Foam, Handle }
 import ./foam/ids { BubbleId }
 import ./foam/sheet { Sheet, cell_area }
 import ./foam/survey { Pair }
+import ./spray { Speck }
 
 const wet_radius: F32 = 10
 
@@ -38,7 +39,13 @@ pub type Hand { puff: Puff? = none, last_place: Vec2? = none, hue: F32 = 0 }
 
 pub fn Hand.new() -> Hand { Hand {} }
 
-pub fn Hand.press(edit self, touch: Touch, edit foam: Foam, edit rng: Rng) {
+pub fn Hand.press(
+  edit self,
+  touch: Touch,
+  edit foam: Foam,
+  edit specks: List<Speck>,
+  edit rng: Rng,
+) {
   // Only the pin pops, and only a bubble that it has just found at a place on its way.
   claim before Foam.pop(_, bubble) {
     touch.tool == :pop and last Sheet.owner_near returned found and found == bubble
@@ -66,7 +73,10 @@ pub fn Hand.press(edit self, touch: Touch, edit foam: Foam, edit rng: Rng) {
   match touch.tool {
     :blow => if is_inside { @blow(touch.place, edit foam, edit rng) }
     :pop => pop_at(@pricked_places(touch), edit foam)
-    :wet => if is_inside { wet(touch.place, edit foam) }
+    :wet => if is_inside {
+      wet(touch.place, edit foam)
+      spray.sprinkle(edit specks, touch.place, edit rng)
+    }
   }
 
   @last_place = touch.place

@@ -4,10 +4,10 @@ import ./foam/foam { foam_like }
 
 // Holds the pointer at each place for a step, and then lifts it.
 fn stroke(edit foam: Foam, tool: Tool, places: [Vec2], later: Phase = :moving) {
-  var hand = Hand(), rng = random.new(1)
+  var hand = Hand(), specks = List<Speck>(), rng = random.new(1)
   for index, place in places {
     phase: Phase = if index == 0 { :landing } else { later }
-    hand.press(Touch { tool, place, phase }, edit foam, edit rng)
+    hand.press(Touch { tool, place, phase }, edit foam, edit specks, edit rng)
     foam.step(edit rng)
   }
 }
@@ -30,13 +30,13 @@ test "blowing in the open makes one bubble, and dragging makes a string of them"
 
 test "when its bubble bursts, the pointer only blows into the next one if it's over it" {
   is_over = each(false, true)
-  var foam = Foam(100, 40), hand = Hand(), rng = random.new(1)
+  var foam = Foam(100, 40), hand = Hand(), specks = List<Speck>(), rng = random.new(1)
   touch = Touch { tool: :blow, place: vec2(20, 20), phase: :moving }
-  hand.press(touch, edit foam, edit rng)
+  hand.press(touch, edit foam, edit specks, edit rng)
   foam.pop(1)
   expect foam.start_bubble(if is_over { touch.place } else { vec2(80, 20) }, vec2(1, 0)) == 1
   air = foam.air.amounts[1]
-  for _ in 0..shortest_puff { hand.press(touch, edit foam, edit rng) }
+  for _ in 0..shortest_puff { hand.press(touch, edit foam, edit specks, edit rng) }
   expect (foam.air.amounts[1] > air) == is_over
 }
 
@@ -54,9 +54,9 @@ test "a quick stroke into or out of the frame pops what it crosses, and nothing 
 }
 
 test "two taps of the pin spare the bubble between them" {
-  var foam = foam_like(["123"]), hand = Hand(), rng = random.new(1)
+  var foam = foam_like(["123"]), hand = Hand(), specks = List<Speck>(), rng = random.new(1)
   for place in [vec2(5, 5), vec2(25, 5)] {
-    hand.press(Touch { tool: :pop, place, phase: :landing }, edit foam, edit rng)
+    hand.press(Touch { tool: :pop, place, phase: :landing }, edit foam, edit specks, edit rng)
   }
 
   expect foam.air.amounts[1..4] == [0, 100 * cell_area, 0]
@@ -70,8 +70,8 @@ test "a pin that's held still pops just one, be it a tap that rests or a drag th
 
 test "in a foam that it didn't land in, a resting pin pops none, and a dragged one pops one" {
   (phase, left) = each((Phase.resting, 2), (Phase.moving, 1))
-  var foam = foam_like(["12"]), hand = Hand(), rng = random.new(1)
-  hand.press(Touch { tool: :pop, place: vec2(5, 5), phase }, edit foam, edit rng)
+  var foam = foam_like(["12"]), hand = Hand(), specks = List<Speck>(), rng = random.new(1)
+  hand.press(Touch { tool: :pop, place: vec2(5, 5), phase }, edit foam, edit specks, edit rng)
   expect bubble_count(foam) == left
 }
 
@@ -98,13 +98,13 @@ test "wetting reaches every wall under the spray, whatever its shape" (cells: [D
 }
 
 test "a press outside the frame does nothing" {
-  var foam = foam_like(["12"]), hand = Hand(), rng = random.new(1)
+  var foam = foam_like(["12"]), hand = Hand(), specks = List<Speck>(), rng = random.new(1)
   touch = Touch {
     tool: each(Tool.all),
     place: each(vec2(-1, 5), vec2(10, 11)),
     phase: each(Phase.landing, Phase.moving),
   }
 
-  hand.press(touch, edit foam, edit rng)
-  expect foam == foam_like(["12"])
+  hand.press(touch, edit foam, edit specks, edit rng)
+  expect foam == foam_like(["12"]) and specks.is_empty()
 }

@@ -10,10 +10,11 @@ import ./foam/films { Film, Films }
 import ./foam/foam { Foam, Rupture }
 import ./foam/sheet { Sheet }
 import ./hand { Hand, Touch }
+import ./pace { steps_per_second }
 import ./snapshot { Snapshot, Spotlight }
 import ./switch { Switch }
 import ./timeline { Burst, Timeline }
-import ./world { Input, World, steps_per_second }
+import ./world { Input, World }
 
 const seconds_kept = 5 * 60
 

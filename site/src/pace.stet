@@ -1,6 +1,6 @@
 // When the foam takes its steps. They're the same steps at every speed, so it lives the same life.
-import ./world { steps_per_second }
 
+pub const steps_per_second = 60
 const step_ms = 1000.0 / steps_per_second
 
 // A frame starts no more steps after this long, so that a slow device still answers its controls.

@@ -1,7 +1,7 @@
 // The timeline under the frame.
+import ./pace { steps_per_second }
 import ./playback
 import ./timeline { age }
-import ./world { steps_per_second }
 
 fn seconds(moment: Int) -> F64 { F64(moment) / steps_per_second }
 

@@ -1,7 +1,7 @@
 // The part of the foam's life that can be gone back to. A moment is a number of steps since 0:00.
 import ./foam/foam { Rupture }
+import ./pace { steps_per_second }
 import ./switch { Switch }
-import ./world { steps_per_second }
 
 // Its moment is the first at which the wall has gone.
 pub data Burst { key moment: Size, rupture: Rupture }

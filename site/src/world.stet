@@ -1,19 +1,19 @@
 // Everything that moves, at one moment. Its next moment depends only on this one and an `Input`.
 import random { Rng }
-import shading { Vec2, sin, sqrt, vec2 }
-import ./blower { Blower, Breath }
+import shading { Vec2, sqrt, vec2 }
+import ./blower { Blower }
 import ./census { Census }
 import ./drops { Drop }
 import ./foam/air { Air }
 import ./foam/foam { Foam, Rupture }
 import ./framing
 import ./hand { Hand, Tool, Touch }
+import ./heap
 import ./looks { Look }
+import ./pace { steps_per_second }
 import ./snapshot { DropLook, Snapshot, StrawLook }
 import ./spray { Speck }
 import ./switch { Switch }
-
-pub const steps_per_second = 60
 
 // The frame takes the canvas's shape, but the picture always covers about this many cells.
 const picture_area: F32 = 48_000
@@ -59,9 +59,8 @@ pub fn step(edit world: World, input: Input) -> ignorable Rupture? {
   claim world.last_switch() == input.switch
 
   Input { touch, switch } = input
-  if touch is some(held) { world.hand.press(held, edit world.foam, edit world.rng) }
-  if touch is some(Touch { tool: :wet, place, .. }) and world.foam.sheet.contains(place) {
-    spray.sprinkle(edit world.specks, place, edit world.rng)
+  if touch is some(held) {
+    world.hand.press(held, edit world.foam, edit world.specks, edit world.rng)
   }
 
   world.blower.step(switch, edit world.foam, edit world.rng)
@@ -102,19 +101,10 @@ pub fn World.is_reached_by(self, touch: Touch, came_from: Vec2?) -> Bool {
   touch.reaches(@foam.sheet, came_from)
 }
 
-// Blows a heap of suds, with a few bubbles still falling on it, so that the frame is never bare.
+// The heap of suds is blown in the second before 0:00.
 fn World.lather(edit self, switch: Switch) {
-  var breaths = List<Breath>()
-  for _ in 0..230 {
-    (across, up) = @rng.float32_pair()
-    is_in_heap = up < 0.4 + 0.1 * sin(across * 7)
-    if not is_in_heap and (up > 0.88 or @rng.chance(0.85)) { continue }
-    place = vec2(across, 1 - up) * @foam.sheet.size()
-    hue = @blower.hue(across, seconds_ago: up * 40)
-    if Breath.start(edit @foam, place, hue, edit @rng) is some(breath) { breaths.push(breath) }
-  }
-
-  for _ in 0..60 {
+  var breaths = heap.start(edit @foam, @blower, edit @rng)
+  for _ in 0..steps_per_second {
     for edit breath in breaths { _ = breath.blow(edit @foam) }
     step(edit self, Input { switch })
   }
