@@ -245,6 +245,7 @@ fn History.live(edit self, input: Input) {
   require @earlier is none
   claim @start == old @start and @shown == old @shown + 1 and @earlier is none
   claim keeps_moments(old self, self, old @shown)
+  claim @inputs[@shown - 1 - @start].switch == input.switch
 
   @shown += 1
   @inputs.push(input)
@@ -260,6 +261,7 @@ fn History.drop_oldest_second(edit self) {
   require @shown >= @start + steps_per_second
   claim @start == old @start + 60 and @shown == old @shown and @end() == old @end()
   claim keeps_moments(old self, self, @end())
+  claim identical(@inputs, old @inputs[60..])
 
   @saved.remove_range(0, 1)
   @inputs.remove_range(0, steps_per_second)
@@ -271,6 +273,7 @@ fn History.drop_oldest_second(edit self) {
 fn History.replay(edit self) {
   require @earlier is not none
   claim @start == old @start and @shown == old @shown + 1 and identical(@lived, old @lived)
+  claim identical(@inputs, old @inputs)
 
   if edit @earlier is some(past) { world.step(edit past, @inputs[@shown - @start]) }
   @shown += 1
